@@ -1,0 +1,17 @@
+# Notes
+
+## Open questions
+SPEC.md is a brief, so these are decided here until the owner says otherwise.
+- **Does an underinsured building reduce the contents claim too?** Taken as no. Contents have their own limit and deductible, so only building items are reduced.
+- **What is an item's "amount claimed"?** Taken as the cost of the remedy that's chosen, so the repair cost if it's repaired. An item's share of a deductible counts as disallowed.
+- **Does a deductible come before or after the limits?** Taken as after the category limits and before the policy's limit. So a large enough loss is paid the policy's whole limit, but a claim for one category alone is paid at most that category's limit less the deductible.
+- **Is wear subtracted from a repair, as from a replacement?** Taken as yes.
+- **What is held until repairs are finished?** Taken as the wear, where the policy covers replacement cost. Where it covers actual cash value, wear is disallowed and nothing is held.
+
+## Rules that must always hold
+1. Every cent that I claim for an item is paid, held back or disallowed, and none of those is negative.
+2. An item under several nested limits respects them all, and the policy's limit too.
+3. My item is repaired whenever that's possible and costs no more than replacing it.
+4. Each deductible is taken once, and only from its own coverage.
+5. Nothing is paid or held for a basement item that the pool excludes.
+6. When my repairs are finished, I get exactly what was held back.
