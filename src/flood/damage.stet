@@ -1,0 +1,47 @@
+// The adjuster's list of damaged items, and the choice between repairing and replacing each one.
+import csv
+import ./money { Amount }
+
+pub type Years = Decimal(2) where it >= 0, "can't be negative"
+pub type Location = basement | ground_floor | upper_floor
+pub type Remedy = repair | replace
+
+pub data Item {
+  description: Text,
+  category: Text,  // One of the categories in the pool's tables.
+  location: Location,
+  age_years: Years,
+  repair_cost: Amount? = none,       // None if it can't be repaired.
+  replacement_cost: Amount? = none,  // None for work such as cleaning, which replaces nothing.
+  is_finished: Bool = false,         // Whether the repair or the replacement has been done.
+}
+  where repair_cost is not none or replacement_cost is not none,
+    "an item needs a repair cost or a replacement cost"
+
+pub Item is csv.Csv { is_finished as "finished" }
+
+// Reads CSV that has a header row, and a column for each of an item's fields.
+pub fn read_items(text: Str) -> List<Item> {
+  csv.decode<Item>(text, ',', csv.RecordOptions { trim_cells: true })
+}
+
+pub fn Item.remedy(self) -> Remedy {
+  repair = @repair_cost else return :replace
+  replacement = @replacement_cost else return :repair
+  if repair <= replacement { :repair } else { :replace }
+}
+
+// The amount claimed, which is the cost of the remedy.
+pub fn Item.cost(self) -> Amount {
+  // The pool is never asked for more than either estimate, or for an amount that nobody estimated.
+  claim if @repair_cost is some(repair) { result <= repair }
+  claim if @replacement_cost is some(replacement) { result <= replacement }
+  claim result == @repair_cost or result == @replacement_cost
+
+  estimate = match @remedy() {
+    :repair => @repair_cost
+    :replace => @replacement_cost
+  }
+
+  estimate else panic("a remedy is only chosen if it has a cost")
+}

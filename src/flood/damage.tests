@@ -1,0 +1,57 @@
+import csv
+
+const header = "description,category,location,age_years,repair_cost,replacement_cost,finished\n"
+
+fn door(repair_cost: Amount?, replacement_cost: Amount?) -> Item {
+  Item {
+    description: "Door",
+    category: "doors",
+    location: :ground_floor,
+    age_years: 2.5,
+    repair_cost,
+    replacement_cost,
+  }
+}
+
+fn choice(item: Item) -> Text { "{item.remedy().name} for {item.cost()}" }
+
+test "repair is chosen when it's possible and costs no more" {
+  expect choice(door(99.99, 100)) == "repair for 99.99"
+  expect choice(door(100, 100)) == "repair for 100.00"
+  expect choice(door(0, 100)) == "repair for 0.00"
+  expect choice(door(100, none)) == "repair for 100.00"
+}
+
+test "otherwise the item is replaced" {
+  expect choice(door(100.01, 100)) == "replace for 100.00"
+  expect choice(door(none, 100)) == "replace for 100.00"
+}
+
+test "items are read from CSV, where an empty cost means that it can't be done" {
+  expect read_items(header) == []
+  expect read_items(header + "Door,doors,ground_floor,2.5,,100,no\n") == [door(none, 100)]
+  expect read_items(header + "Door, doors, ground_floor, 2.5, 40.10, , yes\n")
+    == [Item { ..door(40.10, none), is_finished: true }]
+}
+
+fn refusal(text: Str) -> Text {
+  _ = read_items(text) catch e { return "{e}" }
+  "accepted"
+}
+
+test "a bad row is refused, with its line and column" {
+  expect refusal(header + "Door,doors,ground_floor,1,,,no\n")
+    == "an item needs a repair cost or a replacement cost, on line 2"
+  expect refusal(header + "Door,doors,ground_floor,1,-5,9,no\n")
+    == "repair_cost: can't be negative, on line 2"
+  expect refusal(header + "Door,doors,ground_floor,1,5.001,9,no\n")
+    == "repair_cost: must be a number with at most 2 decimal places, on line 2"
+  expect refusal(header + "Door,doors,ground_floor,-1,5,9,no\n")
+    == "age_years: can't be negative, on line 2"
+  expect refusal(header + "Door,doors,cellar,1,5,9,no\n")
+    == "location: must be one of the allowed values (basement, ground_floor, upper_floor), on line 2"
+}
+
+test "a misspelled column isn't taken to mean that nothing can be repaired" {
+  expect read_items(header.replace("repair_cost", "repair")) fails csv.RecordError { .. }
+}
