@@ -2,3 +2,12 @@
 
 pub type Usd = Decimal(2)
 pub type Amount = Usd where it >= 0, "can't be negative"
+pub type Percent = Decimal(2) where 0 <= it <= 100, "must be a percentage from 0 to 100"
+
+// Returns `part / whole` of an amount, to the nearest cent. Half a cent rounds up.
+pub fn fraction(amount: Amount, part: Int, whole: Int) -> Amount {
+  require 0 <= part <= whole and whole > 0
+  claim result <= amount
+
+  amount.mul_div(part, whole, :half_up) else never
+}

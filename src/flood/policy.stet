@@ -1,0 +1,19 @@
+// What a homeowner has bought.
+import json { Json }
+
+pub type Coverage = building | contents
+
+// At replacement cost, wear is held until repairs are finished. At cash value, it's never paid.
+pub type Basis = replacement_cost | actual_cash_value
+
+pub data Terms { basis: Basis }
+pub data Policy is Json { building: Terms, contents: Terms }
+
+pub fn read_policy(source: [u8]) -> Policy { json.decode_strict<Policy>(source) }
+
+pub fn Policy.terms(self, coverage: Coverage) -> Terms {
+  match coverage {
+    :building => @building
+    :contents => @contents
+  }
+}

@@ -1,0 +1,29 @@
+import json
+
+const carpet = Category { coverage: :contents, wear_percent_per_year: 7.5, max_wear_percent: 80 }
+
+test "wear grows with age, up to the category's maximum" {
+  expect carpet.wear(1000, 0) == 0
+  expect carpet.wear(1000, 0.5) == 37.50
+  expect carpet.wear(1000, 10) == 750
+  expect carpet.wear(1000, 11) == 800
+  expect carpet.wear(1000, 90_000_000_000_000_000) == 800
+}
+
+test "wear is rounded to the nearest cent" {
+  expect carpet.wear(0.19, 1) == 0.01
+  expect carpet.wear(0.20, 1) == 0.02
+}
+
+const carpet_json =
+  `"carpet":{"coverage":"contents","wear_percent_per_year":7.5,"max_wear_percent":80}`
+
+test "tables are read from JSON, strictly" {
+  source = `{"categories":{` + carpet_json + "}}"
+  expect read_tables(source).categories.get("carpet") == carpet
+  expect read_tables(source.replace("80", "101")) fails json.Error { .. }
+  expect read_tables(source.replace("80", `80,"limt":5`)) fails json.Error { .. }
+  expect read_tables(source.replace(carpet_json, "{carpet_json},{carpet_json}")) fails json.Error {
+    ..,
+  }
+}
