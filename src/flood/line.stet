@@ -1,0 +1,44 @@
+// One item's account. Money only moves between its parts, so none can appear or go missing.
+import ./damage { Item, Remedy }
+import ./money { Amount, Usd }
+import ./policy { Coverage }
+
+pub type Reason = wear
+
+// An amount that's disallowed, and why.
+pub data Cut { reason: Reason, amount: Amount }
+
+pub type Line {
+  pub readonly item: Item,
+  pub readonly coverage: Coverage,
+  pub readonly remedy: Remedy,
+  pub readonly claimed: Amount,
+  pub readonly paid: Amount,
+  pub readonly held: Amount = 0,
+  pub readonly cuts: List<Cut> = [],  // In the order that they were made.
+}
+  claim @paid + @held + @cuts.sum(cut => cut.amount) == @claimed
+
+// Starts an account in which the whole cost is paid.
+internal fn Line.new(item: Item, coverage: Coverage) -> Line {
+  Line { item, coverage, remedy: item.remedy(), claimed: item.cost(), paid: item.cost() }
+}
+
+pub fn Line.disallowed(self) -> Usd { @cuts.sum(cut => cut.amount) }
+
+internal fn Line.hold(edit self, amount: Amount) {
+  require amount <= @paid
+
+  @paid -= amount
+  @held += amount
+}
+
+internal fn Line.disallow(edit self, reason: Reason, from_paid: Amount, from_held: Amount) {
+  require from_paid <= @paid and from_held <= @held
+
+  amount = from_paid + from_held
+  if amount == 0 { return }
+  @paid -= from_paid
+  @held -= from_held
+  @cuts.push(Cut { reason, amount })
+}

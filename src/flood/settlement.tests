@@ -1,0 +1,71 @@
+import ./damage { Years }
+import ./money { Amount }
+import ./policy { Terms }
+
+const largest: Amount = 92_233_720_368_547_758.07
+
+// Everything wears by 10% a year, so an item's age in years is its wear in tenths.
+fn kind(coverage: Coverage) -> Category {
+  Category { coverage, wear_percent_per_year: 10, max_wear_percent: 100 }
+}
+
+fn pool() -> Tables {
+  Tables { categories: Map.of_pairs([("walls", kind(:building)), ("furniture", kind(:contents))]) }
+}
+
+const ample = Terms { basis: :replacement_cost }
+const full_cover = Policy { building: ample, contents: ample }
+
+fn lost(category: Str, cost: Amount, age_years: Years = 0) -> Item {
+  Item { description: "", category, location: :ground_floor, age_years, replacement_cost: cost }
+}
+
+// Describes each line as "PAID + HELD", followed by its cuts.
+fn outcome(items: [Item], policy: Policy = full_cover, tables: Tables = pool()) -> List<Text> {
+  settle(items, policy, tables).lines.map(line => {
+    cuts = line.cuts.map(cut => ", {cut.reason} {cut.amount}").join("")
+    "{line.paid} + {line.held}{cuts}"
+  })
+}
+
+test "at replacement cost, wear is held until the work is finished" {
+  wall = lost("walls", 1000, 3)
+  expect outcome([wall, Item { ..wall, is_finished: true }])
+    == ["700.00 + 300.00", "1000.00 + 0.00"]
+}
+
+test "at cash value, wear is disallowed even when the work is finished" {
+  policy = Policy { ..full_cover, contents: Terms { ..ample, basis: :actual_cash_value } }
+  sofa = Item { ..lost("furniture", 1000, 3), is_finished: each(false, true) }
+  expect outcome([sofa, lost("walls", 1000, 3)], policy)
+    == ["700.00 + 0.00, wear 300.00", "700.00 + 300.00"]
+}
+
+test "a repaired item claims, and wears on, the cost of its repair" {
+  wall = Item { ..lost("walls", 1000, 3), repair_cost: 400 }
+  line = settle([wall], full_cover, pool()).lines[0]
+  expect (line.remedy, line.claimed, line.paid, line.held) == (:repair, 400, 280, 120)
+}
+
+test "totals are by coverage, or for the whole claim" {
+  policy = Policy { ..full_cover, contents: Terms { ..ample, basis: :actual_cash_value } }
+  settlement = settle([lost("walls", 1000, 3), lost("furniture", 50, 1)], policy, pool())
+  expect settlement.totals(:building)
+    == Totals { claimed: 1000, paid: 700, held: 300, disallowed: 0 }
+  expect settlement.totals(:contents) == Totals { claimed: 50, paid: 45, held: 0, disallowed: 5 }
+  expect settlement.totals() == Totals { claimed: 1050, paid: 745, held: 300, disallowed: 5 }
+}
+
+test "an empty list settles for nothing" {
+  expect settle([], full_cover, pool()).totals()
+    == Totals { claimed: 0, paid: 0, held: 0, disallowed: 0 }
+}
+
+test "an unknown category is refused" {
+  expect outcome([lost("walls", 1), lost("boats", 1)]) fails Refusal.unknown_category(2, "boats")
+}
+
+test "a claim is only refused as too large if its total can't be counted" {
+  expect settle([lost("walls", largest, 5)], full_cover, pool()).totals().claimed == largest
+  expect outcome([lost("walls", largest), lost("furniture", 0.01)]) fails Refusal.too_large
+}
