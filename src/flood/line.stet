@@ -3,7 +3,7 @@ import ./damage { Item, Remedy }
 import ./money { Amount, Usd }
 import ./policy { Coverage }
 
-pub type Reason = wear
+pub type Reason = wear | basement
 
 // An amount that's disallowed, and why.
 pub data Cut { reason: Reason, amount: Amount }
@@ -24,6 +24,9 @@ internal fn Line.new(item: Item, coverage: Coverage) -> Line {
   Line { item, coverage, remedy: item.remedy(), claimed: item.cost(), paid: item.cost() }
 }
 
+// What the item comes to once its repairs are finished.
+pub fn Line.allowed(self) -> Usd { @paid + @held }
+
 pub fn Line.disallowed(self) -> Usd { @cuts.sum(cut => cut.amount) }
 
 internal fn Line.hold(edit self, amount: Amount) {
@@ -41,4 +44,12 @@ internal fn Line.disallow(edit self, reason: Reason, from_paid: Amount, from_hel
   @paid -= from_paid
   @held -= from_held
   @cuts.push(Cut { reason, amount })
+}
+
+// Disallows whatever is over a limit. That comes out of what's held first, so the homeowner isn't
+// left waiting for money that the limit would allow now.
+internal fn Line.cap(edit self, reason: Reason, limit: Amount) {
+  excess = max(@allowed() - limit, 0)
+  from_held = min(excess, @held)
+  @disallow(reason, excess - from_held, from_held)
 }

@@ -51,6 +51,14 @@ fn assess(item: Item, category: Category, policy: Policy) -> Line {
     :replacement_cost => if not item.is_finished { line.hold(wear) }
   }
 
+  if item.location is :basement {
+    match category.in_basement {
+      :covered => {}
+      :up_to(limit) => line.cap(:basement, limit)
+      :excluded => line.cap(:basement, 0)
+    }
+  }
+
   line
 }
 

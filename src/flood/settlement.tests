@@ -1,16 +1,23 @@
 import ./damage { Years }
 import ./money { Amount }
 import ./policy { Terms }
+import ./tables { BasementRule }
 
 const largest: Amount = 92_233_720_368_547_758.07
 
 // Everything wears by 10% a year, so an item's age in years is its wear in tenths.
-fn kind(coverage: Coverage) -> Category {
-  Category { coverage, wear_percent_per_year: 10, max_wear_percent: 100 }
+fn kind(coverage: Coverage, in_basement: BasementRule = :covered) -> Category {
+  Category { coverage, wear_percent_per_year: 10, max_wear_percent: 100, in_basement }
 }
 
 fn pool() -> Tables {
-  Tables { categories: Map.of_pairs([("walls", kind(:building)), ("furniture", kind(:contents))]) }
+  Tables {
+    categories: Map.of_pairs([
+      ("walls", kind(:building)),
+      ("furniture", kind(:contents, :excluded)),
+      ("appliances", kind(:contents, :up_to(500))),
+    ]),
+  }
 }
 
 const ample = Terms { basis: :replacement_cost }
@@ -68,4 +75,18 @@ test "an unknown category is refused" {
 test "a claim is only refused as too large if its total can't be counted" {
   expect settle([lost("walls", largest, 5)], full_cover, pool()).totals().claimed == largest
   expect outcome([lost("walls", largest), lost("furniture", 0.01)]) fails Refusal.too_large
+}
+
+fn in_basement(item: Item) -> Item { Item { ..item, location: :basement } }
+
+test "an excluded basement item gets nothing, now or later" {
+  sofa = lost("furniture", 1000, 3)
+  expect outcome([in_basement(sofa), sofa, in_basement(lost("walls", 1000, 3))])
+    == ["0.00 + 0.00, basement 1000.00", "700.00 + 300.00", "700.00 + 300.00"]
+}
+
+test "a basement limit is for each item, and comes out of what's held first" {
+  washers = [lost("appliances", 500, 3), lost("appliances", 600, 3), lost("appliances", 1000, 3)]
+  expect outcome(washers.map(in_basement))
+    == ["350.00 + 150.00", "420.00 + 80.00, basement 100.00", "500.00 + 0.00, basement 500.00"]
 }

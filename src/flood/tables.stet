@@ -4,7 +4,15 @@ import ./damage { Years }
 import ./money { Amount, Percent, fraction }
 import ./policy { Coverage }
 
-pub data Category { coverage: Coverage, wear_percent_per_year: Percent, max_wear_percent: Percent }
+// How much is allowed for an item that was in the basement. `up_to` is for each item.
+pub type BasementRule = covered | up_to(Amount) | excluded
+
+pub data Category {
+  coverage: Coverage,
+  wear_percent_per_year: Percent,
+  max_wear_percent: Percent,
+  in_basement: BasementRule,
+}
 
 pub data Tables is Json { categories: Map<Text, Category> }
 

@@ -1,6 +1,11 @@
 import json
 
-const carpet = Category { coverage: :contents, wear_percent_per_year: 7.5, max_wear_percent: 80 }
+const carpet = Category {
+  coverage: :contents,
+  wear_percent_per_year: 7.5,
+  max_wear_percent: 80,
+  in_basement: :up_to(250),
+}
 
 test "wear grows with age, up to the category's maximum" {
   expect carpet.wear(1000, 0) == 0
@@ -15,8 +20,8 @@ test "wear is rounded to the nearest cent" {
   expect carpet.wear(0.20, 1) == 0.02
 }
 
-const carpet_json =
-  `"carpet":{"coverage":"contents","wear_percent_per_year":7.5,"max_wear_percent":80}`
+const carpet_json = `"carpet":{"coverage":"contents","in_basement":{"up_to":250},`
+  + `"wear_percent_per_year":7.5,"max_wear_percent":80}`
 
 test "tables are read from JSON, strictly" {
   source = `{"categories":{` + carpet_json + "}}"
