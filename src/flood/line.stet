@@ -1,9 +1,9 @@
 // One item's account. Money only moves between its parts, so none can appear or go missing.
 import ./damage { Item, Remedy }
-import ./money { Amount, Usd }
+import ./money { Amount, Usd, fraction }
 import ./policy { Coverage }
 
-pub type Reason = wear | basement
+pub type Reason = wear | basement | underinsurance
 
 // An amount that's disallowed, and why.
 pub data Cut { reason: Reason, amount: Amount }
@@ -52,4 +52,14 @@ internal fn Line.cap(edit self, reason: Reason, limit: Amount) {
   excess = max(@allowed() - limit, 0)
   from_held = min(excess, @held)
   @disallow(reason, excess - from_held, from_held)
+}
+
+// Disallows all but `part / whole`. The final amount is rounded as a whole, so it's the same
+// however much of it is held.
+internal fn Line.scale(edit self, reason: Reason, part: Amount, whole: Amount) {
+  require part < whole
+
+  paid = fraction(@paid, part.units, whole.units)
+  held = fraction(@allowed(), part.units, whole.units) - paid
+  @disallow(reason, @paid - paid, @held - held)
 }

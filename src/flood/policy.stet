@@ -1,13 +1,19 @@
 // What a homeowner has bought.
 import json { Json }
+import ./money { Amount }
 
 pub type Coverage = building | contents
 
 // At replacement cost, wear is held until repairs are finished. At cash value, it's never paid.
 pub type Basis = replacement_cost | actual_cash_value
 
-pub data Terms { basis: Basis }
-pub data Policy is Json { building: Terms, contents: Terms }
+pub data Terms { limit: Amount, basis: Basis }
+
+pub data Policy is Json {
+  building_value: Amount,  // What it would cost to rebuild the whole building.
+  building: Terms,
+  contents: Terms,
+}
 
 pub fn read_policy(source: [u8]) -> Policy { json.decode_strict<Policy>(source) }
 

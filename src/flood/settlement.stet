@@ -1,7 +1,7 @@
 // Settles a claim. This is where a user of the library starts.
 import ./damage { Item }
 import ./line { Line }
-import ./money { Usd }
+import ./money { Amount, Usd }
 import ./policy { Coverage, Policy }
 import ./tables { Category, Tables }
 
@@ -24,11 +24,12 @@ Refusal is Shown {
 
 pub fn settle(items: [Item], policy: Policy, tables: Tables) -> Settlement {
   check_total(items)
+  required_insurance = tables.required_insurance(policy.building_value)
   var lines = List<Line>()
   for at, item in items {
     category =
       tables.categories.get(item.category) else fail Refusal.unknown_category(at + 1, item.category)
-    lines.push(assess(item, category, policy))
+    lines.push(assess(item, category, policy, required_insurance))
   }
 
   Settlement { lines }
@@ -43,7 +44,7 @@ fn check_total(items: [Item]) {
 }
 
 // Applies the rules that concern one item alone.
-fn assess(item: Item, category: Category, policy: Policy) -> Line {
+fn assess(item: Item, category: Category, policy: Policy, required_insurance: Amount) -> Line {
   var line = Line.new(item, category.coverage)
   wear = category.wear(line.claimed, item.age_years)
   match policy.terms(category.coverage).basis {
@@ -57,6 +58,10 @@ fn assess(item: Item, category: Category, policy: Policy) -> Line {
       :up_to(limit) => line.cap(:basement, limit)
       :excluded => line.cap(:basement, 0)
     }
+  }
+
+  if category.coverage is :building and policy.building.limit < required_insurance {
+    line.scale(:underinsurance, policy.building.limit, required_insurance)
   }
 
   line

@@ -1,5 +1,4 @@
 import ./damage { Years }
-import ./money { Amount }
 import ./policy { Terms }
 import ./tables { BasementRule }
 
@@ -12,6 +11,7 @@ fn kind(coverage: Coverage, in_basement: BasementRule = :covered) -> Category {
 
 fn pool() -> Tables {
   Tables {
+    insurance_to_value_percent: 80,
     categories: Map.of_pairs([
       ("walls", kind(:building)),
       ("furniture", kind(:contents, :excluded)),
@@ -20,8 +20,8 @@ fn pool() -> Tables {
   }
 }
 
-const ample = Terms { basis: :replacement_cost }
-const full_cover = Policy { building: ample, contents: ample }
+const ample = Terms { limit: largest, basis: :replacement_cost }
+const full_cover = Policy { building_value: 100_000, building: ample, contents: ample }
 
 fn lost(category: Str, cost: Amount, age_years: Years = 0) -> Item {
   Item { description: "", category, location: :ground_floor, age_years, replacement_cost: cost }
@@ -89,4 +89,32 @@ test "a basement limit is for each item, and comes out of what's held first" {
   washers = [lost("appliances", 500, 3), lost("appliances", 600, 3), lost("appliances", 1000, 3)]
   expect outcome(washers.map(in_basement))
     == ["350.00 + 150.00", "420.00 + 80.00, basement 100.00", "500.00 + 0.00, basement 500.00"]
+}
+
+fn building_limit(limit: Amount) -> Policy {
+  Policy { ..full_cover, building: Terms { ..ample, limit } }
+}
+
+test "an underinsured building is paid in proportion, and its contents in full" {
+  expect outcome([lost("walls", 1000, 3), lost("furniture", 1000, 3)], building_limit(60_000))
+    == ["525.00 + 225.00, underinsurance 250.00", "700.00 + 300.00"]
+}
+
+test "a building that's insured for exactly the required share isn't underinsured" {
+  wall = lost("walls", 80_000)
+  expect outcome([wall], building_limit(80_000)) == ["80000.00 + 0.00"]
+  expect outcome([wall], building_limit(79_999.99)) == ["79999.99 + 0.00, underinsurance 0.01"]
+}
+
+test "nobody is underinsured who bought the most that the pool sells" {
+  tables = Tables { ..pool(), max_building_limit: 50_000 }
+  wall = lost("walls", 1000)
+  expect outcome([wall], building_limit(50_000), tables) == ["1000.00 + 0.00"]
+  expect outcome([wall], building_limit(40_000), tables) == ["800.00 + 0.00, underinsurance 200.00"]
+}
+
+test "underinsurance rounds the final amount once" {
+  // Half of each 0.05, rounded by itself, would add up to 0.06.
+  expect outcome([lost("walls", 0.10, 5)], building_limit(40_000))
+    == ["0.03 + 0.02, underinsurance 0.05"]
 }

@@ -14,7 +14,11 @@ pub data Category {
   in_basement: BasementRule,
 }
 
-pub data Tables is Json { categories: Map<Text, Category> }
+pub data Tables is Json {
+  insurance_to_value_percent: Percent,  // How much of a building's value has to be insured.
+  max_building_limit: Amount? = none,   // The most building insurance that the pool sells.
+  categories: Map<Text, Category>,
+}
 
 // An unknown field is refused, since a misspelled rule would otherwise be ignored.
 pub fn read_tables(source: [u8]) -> Tables { json.decode_strict<Tables>(source) }
@@ -27,4 +31,10 @@ pub fn Category.wear(self, cost: Amount, age: Years) -> Amount {
   by_age = i128(age.units) * i128(@wear_percent_per_year.units)
   millionths = min(by_age, i128(@max_wear_percent.units) * 100)
   fraction(cost, Int(millionths), 1_000_000)
+}
+
+// A building whose limit is below this is underinsured. Nobody has to buy more than the pool sells.
+pub fn Tables.required_insurance(self, building_value: Amount) -> Amount {
+  by_value = fraction(building_value, @insurance_to_value_percent.units, 100_00)
+  min(by_value, @max_building_limit else by_value)
 }

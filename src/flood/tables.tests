@@ -24,7 +24,7 @@ const carpet_json = `"carpet":{"coverage":"contents","in_basement":{"up_to":250}
   + `"wear_percent_per_year":7.5,"max_wear_percent":80}`
 
 test "tables are read from JSON, strictly" {
-  source = `{"categories":{` + carpet_json + "}}"
+  source = `{"insurance_to_value_percent":75,"categories":{` + carpet_json + "}}"
   expect read_tables(source).categories.get("carpet") == carpet
   expect read_tables(source.replace("80", "101")) fails json.Error { .. }
   expect read_tables(source.replace("80", `80,"limt":5`)) fails json.Error { .. }
