@@ -7,7 +7,7 @@ pub type Coverage = building | contents
 // At replacement cost, wear is held until repairs are finished. At cash value, it's never paid.
 pub type Basis = replacement_cost | actual_cash_value
 
-pub data Terms { limit: Amount, basis: Basis }
+pub data Terms { limit: Amount, deductible: Amount, basis: Basis }
 
 pub data Policy is Json {
   building_value: Amount,  // What it would cost to rebuild the whole building.

@@ -1,5 +1,6 @@
 // Settles a claim. This is where a user of the library starts.
 import ./damage { Item }
+import ./group { Group }
 import ./line { Line }
 import ./money { Amount, Usd }
 import ./policy { Coverage, Policy }
@@ -30,6 +31,13 @@ pub fn settle(items: [Item], policy: Policy, tables: Tables) -> Settlement {
     category =
       tables.categories.get(item.category) else fail Refusal.unknown_category(at + 1, item.category)
     lines.push(assess(item, category, policy, required_insurance))
+  }
+
+  for coverage in Coverage.all {
+    terms = policy.terms(coverage)
+    covered = Group.coverage(coverage)
+    covered.deduct(edit lines, terms.deductible)
+    covered.cap(edit lines, :policy_limit, terms.limit)
   }
 
   Settlement { lines }

@@ -20,7 +20,7 @@ fn pool() -> Tables {
   }
 }
 
-const ample = Terms { limit: largest, basis: :replacement_cost }
+const ample = Terms { limit: largest, deductible: 0, basis: :replacement_cost }
 const full_cover = Policy { building_value: 100_000, building: ample, contents: ample }
 
 fn lost(category: Str, cost: Amount, age_years: Years = 0) -> Item {
@@ -117,4 +117,55 @@ test "underinsurance rounds the final amount once" {
   // Half of each 0.05, rounded by itself, would add up to 0.06.
   expect outcome([lost("walls", 0.10, 5)], building_limit(40_000))
     == ["0.03 + 0.02, underinsurance 0.05"]
+}
+
+fn contents_terms(limit: Amount = largest, deductible: Amount = 0) -> Policy {
+  Policy { ..full_cover, contents: Terms { ..ample, limit, deductible } }
+}
+
+test "each deductible is shared by its own coverage's items" {
+  policy = Policy {
+    ..contents_terms(deductible: 100),
+    building: Terms { ..ample, deductible: 1000 },
+  }
+
+  expect outcome([lost("walls", 3000), lost("furniture", 500), lost("walls", 1000)], policy) == [
+    "2250.00 + 0.00, deductible 750.00",
+    "400.00 + 0.00, deductible 100.00",
+    "750.00 + 0.00, deductible 250.00",
+  ]
+}
+
+test "what's left of one deductible isn't taken from the other coverage" {
+  expect outcome([lost("walls", 3000), lost("furniture", 50)], contents_terms(deductible: 100))
+    == ["3000.00 + 0.00", "0.00 + 0.00, deductible 50.00"]
+}
+
+test "a deductible only reaches what's held once nothing is left to pay now" {
+  sofa = lost("furniture", 1000, 3)
+  expect outcome([sofa], contents_terms(deductible: 500)) == ["200.00 + 300.00, deductible 500.00"]
+  expect outcome([sofa], contents_terms(deductible: 800)) == ["0.00 + 200.00, deductible 800.00"]
+}
+
+test "a deductible's odd cent goes to the earlier item" {
+  chair = lost("furniture", 50)
+  expect outcome([chair, chair, chair], contents_terms(deductible: 100)) == [
+    "16.66 + 0.00, deductible 33.34",
+    "16.67 + 0.00, deductible 33.33",
+    "16.67 + 0.00, deductible 33.33",
+  ]
+}
+
+test "a large enough loss is paid the policy's whole limit, after its deductible" {
+  sofa = lost("furniture", 1000, 3)
+  expect outcome([sofa], contents_terms(limit: 800, deductible: 100))
+    == ["600.00 + 200.00, deductible 100.00, policy_limit 100.00"]
+  expect outcome([sofa], contents_terms(limit: 500, deductible: 100))
+    == ["500.00 + 0.00, deductible 100.00, policy_limit 400.00"]
+}
+
+test "the largest amounts are shared without overflow" {
+  items = [lost("furniture", largest - 1, 5), lost("furniture", 1, 5)]
+  totals = settle(items, contents_terms(limit: 7, deductible: largest - 10), pool()).totals()
+  expect totals == Totals { claimed: largest, paid: 0, held: 7, disallowed: largest - 7 }
 }
