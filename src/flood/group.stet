@@ -4,11 +4,12 @@ import ./line { Line, Reason }
 import ./money { Amount, Usd }
 import ./policy { Coverage }
 
-internal type Group = coverage(Coverage)
+internal type Group = coverage(Coverage) | categories(Set<Text>)
 
 internal fn Group.has(self, line: Line) -> Bool {
   match self {
     :coverage(coverage) => line.coverage == coverage
+    :categories(names) => names.has(line.item.category)
   }
 }
 

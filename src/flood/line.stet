@@ -3,7 +3,13 @@ import ./damage { Item, Remedy }
 import ./money { Amount, Usd, fraction }
 import ./policy { Coverage }
 
-pub type Reason = wear | basement | underinsurance | deductible | policy_limit
+pub type Reason =
+  | wear
+  | basement
+  | underinsurance
+  | category_limit(name: Text)
+  | deductible
+  | policy_limit
 
 // An amount that's disallowed, and why.
 pub data Cut { reason: Reason, amount: Amount }

@@ -24,6 +24,7 @@ Refusal is Shown {
 }
 
 pub fn settle(items: [Item], policy: Policy, tables: Tables) -> Settlement {
+  tables.check_limits()
   check_total(items)
   required_insurance = tables.required_insurance(policy.building_value)
   var lines = List<Line>()
@@ -31,6 +32,10 @@ pub fn settle(items: [Item], policy: Policy, tables: Tables) -> Settlement {
     category =
       tables.categories.get(item.category) else fail Refusal.unknown_category(at + 1, item.category)
     lines.push(assess(item, category, policy, required_insurance))
+  }
+
+  for limit in tables.limits_innermost_first() {
+    Group.categories(limit.categories).cap(edit lines, :category_limit(limit.name), limit.amount)
   }
 
   for coverage in Coverage.all {

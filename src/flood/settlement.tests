@@ -1,6 +1,6 @@
 import ./damage { Years }
 import ./policy { Terms }
-import ./tables { BasementRule }
+import ./tables { BasementRule, Flaw, Limit }
 
 const largest: Amount = 92_233_720_368_547_758.07
 
@@ -15,6 +15,8 @@ fn pool() -> Tables {
     categories: Map.of_pairs([
       ("walls", kind(:building)),
       ("furniture", kind(:contents, :excluded)),
+      ("rings", kind(:contents)),
+      ("art", kind(:contents)),
       ("appliances", kind(:contents, :up_to(500))),
     ]),
   }
@@ -168,4 +170,46 @@ test "the largest amounts are shared without overflow" {
   items = [lost("furniture", largest - 1, 5), lost("furniture", 1, 5)]
   totals = settle(items, contents_terms(limit: 7, deductible: largest - 10), pool()).totals()
   expect totals == Totals { claimed: largest, paid: 0, held: 7, disallowed: largest - 7 }
+}
+
+fn limit_on(name: Str, amount: Amount, categories: List<Text>) -> Limit {
+  Limit { name, amount, categories: Set.of(categories) }
+}
+
+test "an item under nested limits respects them all, in whatever order they're listed" {
+  var limits: List<Limit> = [
+    limit_on("jewelry", 1000, ["rings"]),
+    limit_on("valuables", 2000, ["rings", "art"]),
+  ]
+  if each(false, true) { limits.reverse() }
+  items = [lost("rings", 9000), lost("art", 3000), lost("furniture", 2000)]
+  expect outcome(items, contents_terms(limit: 3000), Tables { ..pool(), limits }) == [
+    "375.00 + 0.00, category_limit(\"jewelry\") 8000.00, category_limit(\"valuables\") 500.00, policy_limit 125.00",
+    "1125.00 + 0.00, category_limit(\"valuables\") 1500.00, policy_limit 375.00",
+    "1500.00 + 0.00, policy_limit 500.00",
+  ]
+}
+
+test "what an inner limit disallows takes no room under the outer one" {
+  limits: List<Limit> = [
+    limit_on("valuables", 2000, ["rings", "art"]),
+    limit_on("jewelry", 1000, ["rings"]),
+  ]
+  settlement =
+    settle([lost("rings", 9000), lost("art", 1000)], full_cover, Tables { ..pool(), limits })
+  expect settlement.lines.map(line => line.paid) == [1000, 1000]
+}
+
+test "a category limit counts what's held, and comes before the deductible" {
+  tables = Tables { ..pool(), limits: [limit_on("art", 800, ["art"])] }
+  expect outcome([lost("art", 1000, 3)], contents_terms(deductible: 50), tables)
+    == ["650.00 + 100.00, category_limit(\"art\") 200.00, deductible 50.00"]
+}
+
+test "tables that were built by hand are checked too" {
+  tables = Tables { ..pool(), limits: [limit_on("jewelry", 1000, ["ring"])] }
+  expect outcome([lost("rings", 9000)], full_cover, tables) fails Flaw.unknown_category(
+    "jewelry",
+    "ring",
+  )
 }

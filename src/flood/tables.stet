@@ -14,14 +14,69 @@ pub data Category {
   in_basement: BasementRule,
 }
 
+// The most that's allowed for all the items in some categories. One limit is nested in another if
+// the other lists all of its categories.
+pub data Limit { name: Text, amount: Amount, categories: Set<Text> }
+
 pub data Tables is Json {
   insurance_to_value_percent: Percent,  // How much of a building's value has to be insured.
   max_building_limit: Amount? = none,   // The most building insurance that the pool sells.
   categories: Map<Text, Category>,
+  limits: List<Limit> = [],
+}
+
+pub type Flaw =
+  | unknown_category(limit: Text, category: Text)
+  | mixed_coverages(limit: Text)
+  | not_nested(limit: Text, other: Text)
+
+Flaw is Shown {
+  fn text(self) -> Text {
+    match self {
+      :unknown_category(limit, category) =>
+        "the limit \"{limit}\" lists \"{category}\", which isn't a category"
+      :mixed_coverages(limit) => "the limit \"{limit}\" has both building and contents categories"
+      :not_nested(limit, other) =>
+        "the limits \"{limit}\" and \"{other}\" share a category, but neither is inside the other"
+    }
+  }
 }
 
 // An unknown field is refused, since a misspelled rule would otherwise be ignored.
-pub fn read_tables(source: [u8]) -> Tables { json.decode_strict<Tables>(source) }
+pub fn read_tables(source: [u8]) -> Tables {
+  tables = json.decode_strict<Tables>(source)
+  tables.check_limits()
+  tables
+}
+
+// Limits have to nest, in each other and in one coverage. If they only overlapped, the payment
+// would depend on which was applied first.
+pub fn Tables.check_limits(self) {
+  for at, limit in @limits {
+    var coverages = Set<Coverage>()
+    for name in limit.categories {
+      category = @categories.get(name) else fail Flaw.unknown_category(limit.name, name)
+      coverages.add(category.coverage)
+    }
+
+    if coverages.size > 1 { fail Flaw.mixed_coverages(limit.name) }
+    if @limits[at + 1..].first_where(other => limit.crosses(other)) is some(other) {
+      fail Flaw.not_nested(limit.name, other.name)
+    }
+  }
+}
+
+fn Limit.crosses(self, other: Limit) -> Bool {
+  @categories.has_any(other.categories)
+    and not @categories.has_all(other.categories)
+    and not other.categories.has_all(@categories)
+}
+
+// An inner limit has to be applied first. Otherwise money that it disallows would use up room under
+// the outer one, at the expense of other items.
+pub fn Tables.limits_innermost_first(self) -> List<Limit> {
+  @limits.sorted_by(limit => limit.categories.size)
+}
 
 // Wear grows evenly with age, until it reaches the category's maximum.
 pub fn Category.wear(self, cost: Amount, age: Years) -> Amount {

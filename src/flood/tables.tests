@@ -32,3 +32,33 @@ test "tables are read from JSON, strictly" {
     ..,
   }
 }
+
+fn with_limits(lists: [List<Text>]) -> Tables {
+  walls = Category { ..carpet, coverage: :building }
+  Tables {
+    insurance_to_value_percent: 80,
+    categories: Map.of_pairs([("a", carpet), ("b", carpet), ("c", carpet), ("walls", walls)]),
+    limits: lists.map(names => Limit {
+      name: names.join("+"),
+      amount: 1,
+      categories: Set.of(names),
+    }),
+  }
+}
+
+test "limits may be apart, nested or alike" {
+  tables = with_limits([["a"], ["a", "b", "c"], ["b", "a"], ["a", "b"], ["c"], ["walls"]])
+  expect read_tables(json.encode(tables)) == tables
+}
+
+test "limits that don't nest are refused" {
+  expect with_limits([["a", "b"], ["c"], ["b", "c"]]).check_limits() fails Flaw.not_nested(
+    "a+b",
+    "b+c",
+  )
+  expect with_limits([["a", "walls"]]).check_limits() fails Flaw.mixed_coverages("a+walls")
+}
+
+test "a misspelled category doesn't escape its limit" {
+  expect read_tables(json.encode(with_limits([["a", "B"]]))) fails Flaw.unknown_category("a+B", "B")
+}
