@@ -1,0 +1,188 @@
+// Compares generated claims with a plain model. The model works on totals in cents, shares nothing
+// out, and calls none of the library's rules.
+import ./damage { Item, Location, Years }
+import ./money { Amount, Percent, Usd }
+import ./policy { Basis, Coverage, Policy, Terms }
+import ./settlement { Settlement, settle }
+import ./tables { BasementRule, Category, Limit, Tables }
+
+type Cents = Int where 0 <= it <= 3000
+type LargeCents = Int where 0 <= it <= 12_000
+type Tenths = Int where 0 <= it <= 150
+
+table Kind | coverage: Coverage | wear_per_year: Int | max_wear: Int {
+  walls    | :building          | 3                  | 40
+  furnace  | :building          | 7                  | 100
+  rings    | :contents          | 0                  | 0
+  furs     | :contents          | 9                  | 75
+  art      | :contents          | 1                  | 10
+  sofas    | :contents          | 11                 | 100
+}
+
+type Loss {
+  kind: Kind,
+  location: Location,
+  age: Tenths,
+  repair: Cents?,
+  replacement: Cents,
+  is_finished: Bool,
+}
+
+type Cover { limit: LargeCents, deductible: Cents, basis: Basis }
+
+type World {
+  building_value: LargeCents,
+  most_sold: LargeCents?,
+  building: Cover,
+  contents: Cover,
+  basement_furnace: Cents,
+  furnace_limit: Cents,
+  rings_limit: Cents,
+  worn_limit: Cents,
+  valuables_limit: LargeCents,
+}
+
+fn usd(cents: Size) -> Amount { Usd.units(cents) }
+
+fn Cover.terms(self) -> Terms {
+  Terms { limit: usd(@limit), deductible: usd(@deductible), basis: @basis }
+}
+
+fn limit_on(kinds: [Kind], cents: Size) -> Limit {
+  names: List<Text> = kinds.map(kind => Text(kind.name))
+  Limit { name: names.join("+"), amount: usd(cents), categories: Set.of(names) }
+}
+
+fn World.tables(self) -> Tables {
+  var categories = Map<Text, Category>()
+  for kind in Kind.all {
+    in_basement: BasementRule = match kind {
+      :furnace => :up_to(usd(@basement_furnace))
+      :sofas | :art => :excluded
+      else => :covered
+    }
+
+    categories[kind.name] = Category {
+      coverage: kind.coverage,
+      wear_percent_per_year: Percent(kind.wear_per_year),
+      max_wear_percent: Percent(kind.max_wear),
+      in_basement,
+    }
+  }
+
+  Tables {
+    insurance_to_value_percent: 80,
+    max_building_limit: @most_sold.map(cents => usd(cents)),
+    categories,
+    limits: [
+      limit_on([:rings, :furs], @worn_limit),
+      limit_on([:rings, :furs, :art], @valuables_limit),
+      limit_on([:furnace], @furnace_limit),
+      limit_on([:rings], @rings_limit),
+    ],
+  }
+}
+
+fn World.settled(self, losses: [Loss]) -> Settlement {
+  items = losses.map(loss => Item {
+    description: "",
+    category: loss.kind.name,
+    location: loss.location,
+    age_years: Years.units(loss.age * 10),
+    repair_cost: loss.repair.map(cents => usd(cents)),
+    replacement_cost: usd(loss.replacement),
+    is_finished: loss.is_finished,
+  })
+
+  policy = Policy {
+    building_value: usd(@building_value),
+    building: @building.terms(),
+    contents: @contents.terms(),
+  }
+
+  settle(items, policy, @tables())
+}
+
+fn rounded(numerator: Int, denominator: Int) -> Int {
+  (2 * numerator + denominator) / (2 * denominator)
+}
+
+// What one loss is worth before anything is shared.
+fn World.worth(self, loss: Loss) -> Int {
+  is_building = loss.kind.coverage is :building
+  var cents: Int = min(loss.repair else loss.replacement, loss.replacement)
+  basis = if is_building { @building.basis } else { @contents.basis }
+  if basis is :actual_cash_value or not loss.is_finished {
+    cents -= rounded(cents * min(loss.age * loss.kind.wear_per_year, loss.kind.max_wear * 10), 1000)
+  }
+
+  if loss.location is :basement {
+    if loss.kind is :furnace { cents = min(cents, @basement_furnace) }
+    if loss.kind is :sofas | :art { cents = 0 }
+  }
+
+  var required = rounded(@building_value * 4, 5)
+  if @most_sold is some(most) and most < required { required = most }
+  if is_building and @building.limit < required {
+    cents = rounded(cents * @building.limit, required)
+  }
+
+  cents
+}
+
+fn World.worth_of(self, losses: [Loss], kind: Kind) -> Int {
+  losses.filter(loss => loss.kind == kind).sum(loss => @worth(loss))
+}
+
+fn World.payable(self, losses: [Loss], coverage: Coverage) -> Int {
+  furnaces = min(@worth_of(losses, :furnace), @furnace_limit)
+  rings = min(@worth_of(losses, :rings), @rings_limit)
+  worn = min(rings + @worth_of(losses, :furs), @worn_limit)
+  valuables = min(worn + @worth_of(losses, :art), @valuables_limit)
+  (total, cover) = match coverage {
+    :building => (furnaces + @worth_of(losses, :walls), @building)
+    :contents => (valuables + @worth_of(losses, :sofas), @contents)
+  }
+
+  min(max(total - cover.deductible, 0), cover.limit)
+}
+
+fn all_finished(losses: [Loss]) -> List<Loss> {
+  losses.map(loss => Loss { ..loss, is_finished: true })
+}
+
+test "what's paid and held under each coverage matches the model" (
+  world: World,
+  losses: List<Loss>,
+) {
+  settlement = world.settled(losses)
+  for coverage in Coverage.all {
+    totals = settlement.totals(coverage)
+    now = world.payable(losses, coverage)
+    expect totals.paid.units == now
+    expect totals.held.units == world.payable(all_finished(losses), coverage) - now
+    expect totals.paid + totals.held + totals.disallowed == totals.claimed
+  }
+}
+
+test "each finished repair moves money from held to paid, until none is held" (
+  world: World,
+  losses: List<Loss>,
+) {
+  coverage = each(Coverage.all)
+  var progress = copy losses, before = world.settled(losses).totals(coverage)
+  for at in 0..progress.size {
+    progress[at].is_finished = true
+    after = world.settled(progress).totals(coverage)
+    expect after.paid >= before.paid
+    expect after.paid + after.held == before.paid + before.held
+    before = after
+  }
+
+  expect before.held == 0
+}
+
+test "the order of the items doesn't change the totals" (world: World, losses: List<Loss>) {
+  coverage = each(Coverage.all)
+  expect world.settled(losses.reversed()).totals(coverage) == world.settled(losses).totals(coverage)
+}
