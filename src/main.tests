@@ -1,0 +1,78 @@
+// These tests run the real main on a simulated machine, which starts with the example's files.
+import server/scenarios { CommandResult, run_command, write_file }
+
+const tables_json: Str = embed "../example/tables.json"
+const policy_json: Str = embed "../example/policy.json"
+const items_csv: Str = embed "../example/items.csv"
+const expected_statement: Str = embed "../example/statement.txt"
+
+fn with_example(scene: fn()) {
+  scenarios.run(main, autostart: false, () => {
+    write_file("tables", tables_json)
+    write_file("policy", policy_json)
+    write_file("items", items_csv)
+    scene()
+  })
+}
+
+fn settle_files() -> CommandResult { run_command("tables policy items") }
+
+fn refused(message: Str) -> CommandResult {
+  CommandResult { exit_code: 1, stderr: "flood: {message}\n" }
+}
+
+test "the example's statement" with scenarios {
+  with_example(() => {
+    expect settle_files() == CommandResult { stdout: expected_statement }
+  })
+}
+
+test "finishing the example's repairs releases what was held" with scenarios {
+  with_example(() => {
+    write_file("items", items_csv.replace(",no\n", ",yes\n"))
+    expect settle_files().stdout
+      .ends_with("Payable now: 15,000.00\nHeld until repairs are finished: 0.00\n")
+  })
+}
+
+test "bad items are refused, and nothing is printed" with scenarios {
+  with_example(() => {
+    write_file("items", items_csv.replace("5200", "-5200"))
+    expect settle_files() == refused("items: repair_cost: can't be negative, on line 3")
+    write_file("items", items_csv.replace("heating", "boats"))
+    expect settle_files()
+      == refused(`items: item 2 has the category "boats", which isn't in the tables`)
+  })
+}
+
+test "a bad policy is refused" with scenarios {
+  with_example(() => {
+    write_file("policy", policy_json.replace("1500,", "-1500,"))
+    expect settle_files() == refused(`policy: "building.deductible": can't be negative`)
+  })
+}
+
+test "bad tables are refused" with scenarios {
+  with_example(() => {
+    write_file("tables", tables_json.replace(`["jewelry"]`, `["jewelry", "furniture"]`))
+    expect settle_files() == refused(
+      `tables: the limits "valuables" and "jewelry" share a category, `
+        + "but neither is inside the other"
+    )
+  })
+}
+
+test "a missing file or operand exits with 2" with scenarios {
+  with_example(() => {
+    expect run_command("tables policy x")
+      == CommandResult { exit_code: 2, stderr: "flood: x: no such file or folder\n" }
+    expect run_command("tables policy").exit_code == 2
+  })
+}
+
+test "a description can't forge a line of the statement" with scenarios {
+  with_example(() => {
+    write_file("items", items_csv.replace("Sofa", "\"Sofa\nPayable now: 1\""))
+    expect settle_files().stdout.lines().count(line => line.starts_with("Payable now")) == 1
+  })
+}

@@ -1,0 +1,47 @@
+#!/bin/sh
+# Settles 100,000 items under three nested limits with the built program, $PROGRAM.
+set -eu
+
+cat > tables.json <<'END'
+{
+  "insurance_to_value_percent": 80,
+  "categories": {
+    "walls": {"coverage": "building", "wear_percent_per_year": 2, "max_wear_percent": 50, "in_basement": "covered"},
+    "rings": {"coverage": "contents", "wear_percent_per_year": 0, "max_wear_percent": 0, "in_basement": "excluded"},
+    "art": {"coverage": "contents", "wear_percent_per_year": 0, "max_wear_percent": 0, "in_basement": "excluded"}
+  },
+  "limits": [
+    {"name": "valuables", "amount": 7000.01, "categories": ["rings", "art"]},
+    {"name": "jewelry", "amount": 3000, "categories": ["rings"]}
+  ]
+}
+END
+
+cat > policy.json <<'END'
+{
+  "building_value": 6000000,
+  "building": {"limit": 4900000, "deductible": 1234.56, "basis": "replacement_cost"},
+  "contents": {"limit": 6000.01, "deductible": 500, "basis": "actual_cash_value"}
+}
+END
+
+awk 'BEGIN {
+  print "description,category,location,age_years,repair_cost,replacement_cost,finished"
+  for (i = 1; i <= 25000; i++) {
+    print "Wall,walls,ground_floor,10,100,150,no"
+    print "Wall,walls,basement,10,,100,no"
+    print "Ring,rings,ground_floor,1,," i ".37,no"
+    print "Print,art,upper_floor,1,," i ".91,no"
+  }
+}' > items.csv
+
+"$PROGRAM" tables.json policy.json items.csv > statement.txt
+
+# The walls cost 5,000,000, a fifth of which is wear. So 4,000,000 less the deductible is paid, and
+# the rest of the building's limit is held. The contents are paid their limit.
+cat > expected <<'END'
+Payable now: 4,004,765.45
+Held until repairs are finished: 901,234.56
+END
+tail -n 2 statement.txt | diff expected -
+test "$(grep -cE '^ *[0-9]+  ' statement.txt)" = 100000
