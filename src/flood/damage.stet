@@ -26,6 +26,9 @@ pub fn read_items(text: Str) -> List<Item> {
 }
 
 pub fn Item.remedy(self) -> Remedy {
+  claim (result is :repair)
+    == (@repair_cost is some(cost) and cost <= (@replacement_cost else cost))
+
   repair = @repair_cost else return :replace
   replacement = @replacement_cost else return :repair
   if repair <= replacement { :repair } else { :replace }
@@ -33,10 +36,11 @@ pub fn Item.remedy(self) -> Remedy {
 
 // The amount claimed, which is the cost of the remedy.
 pub fn Item.cost(self) -> Amount {
-  // The pool is never asked for more than either estimate, or for an amount that nobody estimated.
+  claim result == if @remedy() is :repair { @repair_cost } else { @replacement_cost }
+
+  // The pool is never asked for more than either estimate.
   claim if @repair_cost is some(repair) { result <= repair }
   claim if @replacement_cost is some(replacement) { result <= replacement }
-  claim result == @repair_cost or result == @replacement_cost
 
   estimate = match @remedy() {
     :repair => @repair_cost

@@ -13,22 +13,43 @@ internal fn Group.has(self, line: Line) -> Bool {
   }
 }
 
+// What's paid or held for the group's items, in cents.
+internal spec fn Group.allowed(self, lines: [Line]) -> Int {
+  lines.sum(line => if @has(line) { line.allowed_cents() } else { 0 })
+}
+
+// Whether the only changes are cuts to the group's items, for this reason.
+internal spec fn Group.only_cuts(self, before: [Line], after: [Line], reason: Reason) -> Bool {
+  after.size == before.size and every at in 0..before.size {
+    after[at].is_cut_from(before[at], reason)
+      and (@has(before[at]) or after[at].allowed_cents() == before[at].allowed_cents())
+  }
+}
+
 // Disallows whatever the group has over a limit. As for one line, what's held goes first.
 internal fn Group.cap(self, edit lines: [Line], reason: Reason, limit: Amount) {
+  claim @only_cuts(old lines, lines, reason)
+  claim @allowed(lines) == min(@allowed(old lines), limit.units)
+
   paid = @paid_cents(lines)
   held = @held_cents(lines)
+  prove paid.sum() + held.sum() == @allowed(lines)
   excess = max(paid.sum() + held.sum() - limit.units, 0)
   from_held = min(excess, held.sum())
-  disallow_each(edit lines, reason, share(excess - from_held, paid), share(from_held, held))
+  @disallow_each(edit lines, reason, share(excess - from_held, paid), share(from_held, held))
 }
 
 // Takes a deductible from what's paid now. Only what that can't meet comes out of what's held.
 internal fn Group.deduct(self, edit lines: [Line], deductible: Amount) {
+  claim @only_cuts(old lines, lines, :deductible)
+  claim @allowed(lines) == max(@allowed(old lines) - deductible.units, 0)
+
   paid = @paid_cents(lines)
   held = @held_cents(lines)
+  prove paid.sum() + held.sum() == @allowed(lines)
   from_paid = min(deductible.units, paid.sum())
   from_held = min(deductible.units - from_paid, held.sum())
-  disallow_each(edit lines, :deductible, share(from_paid, paid), share(from_held, held))
+  @disallow_each(edit lines, :deductible, share(from_paid, paid), share(from_held, held))
 }
 
 // These have a number for every line, which is 0 for a line outside the group.
@@ -42,12 +63,33 @@ fn Group.held_cents(self, lines: [Line]) -> List<Int> {
 
 // Shares a cut in proportion to the balances that it comes out of, to the exact cent.
 fn share(cut: Int, balances: [Int]) -> List<Int> {
+  claim result.size == balances.size and result.sum() == cut
+  claim every at in 0..balances.size {
+    if balances[at] == 0 { result[at] == 0 }
+  }
+
   if cut == 0 { return List.filled(balances.size, 0) }
   decimal.split_by_weights(cut, balances) else panic("a cut is never more than the balances")
 }
 
-fn disallow_each(edit lines: [Line], reason: Reason, from_paid: [Int], from_held: [Int]) {
+fn Group.disallow_each(
+  self,
+  edit lines: [Line],
+  reason: Reason,
+  from_paid: [Int],
+  from_held: [Int],
+) {
+  proved require from_paid.size == lines.size and from_held.size == lines.size
+  proved require every at in 0..lines.size {
+    @has(lines[at]) or from_paid[at] == from_held[at] == 0
+  }
+
+  claim @only_cuts(old lines, lines, reason)
+  claim @allowed(lines) == @allowed(old lines) - from_paid.sum() - from_held.sum()
+
   for at in 0..lines.size {
+    invariant @allowed(lines) == @allowed(old lines) - from_paid[..at].sum() - from_held[..at].sum()
+
     lines[at].disallow(reason, Usd.units(from_paid[at]), Usd.units(from_held[at]))
   }
 }

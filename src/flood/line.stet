@@ -24,6 +24,7 @@ pub type Line {
   pub readonly cuts: List<Cut> = [],  // In the order that they were made.
 }
   claim @paid + @held + @cuts.sum(cut => cut.amount) == @claimed
+  claim @remedy == @item.remedy() and @claimed == @item.cost()
 
 // Starts an account in which the whole cost is paid.
 internal fn Line.new(item: Item, coverage: Coverage) -> Line {
@@ -35,6 +36,21 @@ pub fn Line.allowed(self) -> Usd { @paid + @held }
 
 pub fn Line.disallowed(self) -> Usd { @cuts.sum(cut => cut.amount) }
 
+// The cents that were disallowed for one reason.
+pub spec fn Line.cut_for(self, reason: Reason) -> Int {
+  @cuts.sum(cut => if cut.reason == reason { cut.amount.units } else { 0 })
+}
+
+pub spec fn Line.allowed_cents(self) -> Int { @paid.units + @held.units }
+
+// Whether this is an earlier line with nothing changed, except for a cut that has this reason.
+pub spec fn Line.is_cut_from(self, earlier: Line, reason: Reason) -> Bool {
+  lost = earlier.allowed_cents() - @allowed_cents()
+  @item == earlier.item and @coverage == earlier.coverage and lost >= 0 and every other: Reason {
+    @cut_for(other) == earlier.cut_for(other) + if other == reason { lost } else { 0 }
+  }
+}
+
 internal fn Line.hold(edit self, amount: Amount) {
   require amount <= @paid
 
@@ -44,6 +60,8 @@ internal fn Line.hold(edit self, amount: Amount) {
 
 internal fn Line.disallow(edit self, reason: Reason, from_paid: Amount, from_held: Amount) {
   require from_paid <= @paid and from_held <= @held
+  claim @is_cut_from(old self, reason)
+  claim @paid == old @paid - from_paid and @held == old @held - from_held
 
   amount = from_paid + from_held
   if amount == 0 { return }
