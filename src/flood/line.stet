@@ -25,6 +25,7 @@ pub type Line {
 }
   claim @paid + @held + @cuts.sum(cut => cut.amount) == @claimed
   claim @remedy == @item.remedy() and @claimed == @item.cost()
+  claim if @item.is_finished { @held == 0 }
 
 // Starts an account in which the whole cost is paid.
 internal fn Line.new(item: Item, coverage: Coverage) -> Line {
@@ -52,7 +53,7 @@ pub spec fn Line.is_cut_from(self, earlier: Line, reason: Reason) -> Bool {
 }
 
 internal fn Line.hold(edit self, amount: Amount) {
-  require amount <= @paid
+  require amount <= @paid and not @item.is_finished
 
   @paid -= amount
   @held += amount

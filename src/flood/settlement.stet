@@ -1,10 +1,12 @@
 // Settles a claim. This is where a user of the library starts.
+part guarantees, lemmas
+
 import ./damage { Item }
 import ./group { Group }
-import ./line { Line }
+import ./line { Line, Reason }
 import ./money { Amount, Usd }
-import ./policy { Coverage, Policy }
-import ./tables { Category, Tables }
+import ./policy { Coverage, Policy, Terms }
+import ./tables { Category, Limit, Tables }
 
 // There's a line for each item, in the items' order.
 pub data Settlement { lines: List<Line> }
@@ -23,26 +25,28 @@ Refusal is Shown {
   }
 }
 
+// Takes each item through wear, the basement rule and underinsurance. Then applies the category
+// limits, and each coverage's deductible and limit. Fails with a Refusal, or with the tables' Flaw.
 pub fn settle(items: [Item], policy: Policy, tables: Tables) -> Settlement {
+  claim if succeeds { accounts_for(result.lines, items, tables) }
+  claim if succeeds {
+    every limit in tables.limits { allowed_under(result.lines, limit) <= limit.amount.units }
+  }
+
+  claim if succeeds { follows_terms(result.lines, :building, policy.building) }
+  claim if succeeds { follows_terms(result.lines, :contents, policy.contents) }
+
   tables.check_limits()
   check_total(items)
-  required_insurance = tables.required_insurance(policy.building_value)
-  var lines = List<Line>()
-  for at, item in items {
-    category =
-      tables.categories.get(item.category) else fail Refusal.unknown_category(at + 1, item.category)
-    lines.push(assess(item, category, policy, required_insurance))
-  }
-
-  for limit in tables.limits_innermost_first() {
-    Group.categories(limit.categories).cap(edit lines, :category_limit(limit.name), limit.amount)
-  }
-
-  for coverage in Coverage.all {
-    terms = policy.terms(coverage)
-    covered = Group.coverage(coverage)
-    covered.deduct(edit lines, terms.deductible)
-    covered.cap(edit lines, :policy_limit, terms.limit)
+  var lines = assess_all(items, policy, tables)
+  apply_limits(edit lines, tables.limits_innermost_first())
+  spec limited = lines
+  apply_terms(edit lines, :building, policy.building)
+  apply_terms(edit lines, :contents, policy.contents)
+  prove every limit in tables.limits {
+    allowed_under(lines, limit) <= allowed_under(limited, limit)
+  } by {
+    reducing_keeps_limit(limited, lines, limit)
   }
 
   Settlement { lines }
@@ -56,8 +60,27 @@ fn check_total(items: [Item]) {
   }
 }
 
+fn assess_all(items: [Item], policy: Policy, tables: Tables) -> List<Line> {
+  claim if succeeds { accounts_for(result, items, tables) }
+  claim if succeeds {
+    every line in result { is_before_terms(line) }
+  }
+
+  required_insurance = tables.required_insurance(policy.building_value)
+  var lines = List<Line>()
+  for at, item in items {
+    category =
+      tables.categories.get(item.category) else fail Refusal.unknown_category(at + 1, item.category)
+    lines.push(assess(item, category, policy, required_insurance))
+  }
+
+  lines
+}
+
 // Applies the rules that concern one item alone.
 fn assess(item: Item, category: Category, policy: Policy, required_insurance: Amount) -> Line {
+  claim result.item == item and fits_category(result, category) and is_before_terms(result)
+
   var line = Line.new(item, category.coverage)
   wear = category.wear(line.claimed, item.age_years)
   match policy.terms(category.coverage).basis {
@@ -78,6 +101,46 @@ fn assess(item: Item, category: Category, policy: Policy, required_insurance: Am
   }
 
   line
+}
+
+fn apply_limits(edit lines: [Line], limits: [Limit]) {
+  proved require every line in lines { is_before_terms(line) }
+  claim is_reduced(old lines, lines)
+  claim every line in lines { is_before_terms(line) }
+  claim every limit in limits { allowed_under(lines, limit) <= limit.amount.units }
+
+  for at, limit in limits {
+    invariant is_reduced(old lines, lines)
+    invariant every line in lines { is_before_terms(line) }
+    invariant every done in limits[..at] { allowed_under(lines, done) <= done.amount.units }
+
+    spec before = lines
+    Group.categories(limit.categories).cap(edit lines, :category_limit(limit.name), limit.amount)
+    prove every done in limits[..at] {
+      allowed_under(lines, done) <= allowed_under(before, done)
+    } by {
+      reducing_keeps_limit(before, lines, done)
+    }
+  }
+}
+
+fn apply_terms(edit lines: [Line], coverage: Coverage, terms: Terms) {
+  spec other = if coverage is :building { Coverage.contents } else { Coverage.building }
+  proved require cut_from(lines, coverage, :deductible) == 0
+  proved require cut_from(lines, coverage, :policy_limit) == 0
+  claim is_reduced(old lines, lines)
+  claim follows_terms(lines, coverage, terms)
+  claim allowed_for(lines, other) == allowed_for(old lines, other)
+  claim cut_from(lines, other, :deductible) == cut_from(old lines, other, :deductible)
+  claim cut_from(lines, other, :policy_limit) == cut_from(old lines, other, :policy_limit)
+
+  covered = Group.coverage(coverage)
+  spec before = lines
+  covered.deduct(edit lines, terms.deductible)
+  proof cuts_add_up(before, lines, coverage, :deductible)
+  spec deducted = lines
+  covered.cap(edit lines, :policy_limit, terms.limit)
+  proof cuts_add_up(deducted, lines, coverage, :policy_limit)
 }
 
 // The totals for one coverage, or for the whole claim if none is given.

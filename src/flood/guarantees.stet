@@ -1,0 +1,43 @@
+// The definitions that `settle`'s claims use. Amounts are in cents.
+part of settlement
+
+// What's paid or held for the items that a limit lists.
+pub spec fn allowed_under(lines: [Line], limit: Limit) -> Int {
+  lines.sum(line => if limit.categories.has(line.item.category) { line.allowed_cents() } else { 0 })
+}
+
+pub spec fn allowed_for(lines: [Line], coverage: Coverage) -> Int {
+  lines.sum(line => if line.coverage == coverage { line.allowed_cents() } else { 0 })
+}
+
+pub spec fn cut_from(lines: [Line], coverage: Coverage, reason: Reason) -> Int {
+  lines.sum(line => if line.coverage == coverage { line.cut_for(reason) } else { 0 })
+}
+
+// The loss is what's left after the category limits. The deductible is taken from it just once, and
+// the rest is allowed, up to the policy's limit.
+pub spec fn follows_terms(lines: [Line], coverage: Coverage, terms: Terms) -> Bool {
+  deducted = cut_from(lines, coverage, :deductible)
+  loss = allowed_for(lines, coverage) + deducted + cut_from(lines, coverage, :policy_limit)
+  deducted == min(terms.deductible.units, loss)
+    and allowed_for(lines, coverage) == min(terms.limit.units, loss - deducted)
+}
+
+// Each item has its own line, under its category's coverage, and gets no more than the basement
+// rule allows.
+pub spec fn accounts_for(lines: [Line], items: [Item], tables: Tables) -> Bool {
+  lines.size == items.size and every at in 0..items.size {
+    lines[at].item == items[at]
+      and tables.categories.get(items[at].category) is some(category)
+      and fits_category(lines[at], category)
+  }
+}
+
+pub spec fn fits_category(line: Line, category: Category) -> Bool {
+  line.coverage == category.coverage
+    and (line.item.location is not :basement or match category.in_basement {
+      :covered => true
+      :up_to(limit) => line.allowed_cents() <= limit.units
+      :excluded => line.allowed_cents() == 0
+    })
+}
