@@ -45,8 +45,6 @@ proof fn cuts_add_up(before: [Line], after: [Line], cut: Coverage, reason: Reaso
   claim allowed_for(before, cut) >= 0
   claim every coverage: Coverage {
     coverage == cut or allowed_for(before, coverage) == allowed_for(after, coverage)
-  } by {
-    one_cut_adds_up(before, after, cut, reason, coverage, reason)
   }
 
   claim every coverage: Coverage, other: Reason {

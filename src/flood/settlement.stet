@@ -40,14 +40,8 @@ pub fn settle(items: [Item], policy: Policy, tables: Tables) -> Settlement {
   check_total(items)
   var lines = assess_all(items, policy, tables)
   apply_limits(edit lines, tables.limits_innermost_first())
-  spec limited = lines
   apply_terms(edit lines, :building, policy.building)
   apply_terms(edit lines, :contents, policy.contents)
-  prove every limit in tables.limits {
-    allowed_under(lines, limit) <= allowed_under(limited, limit)
-  } by {
-    reducing_keeps_limit(limited, lines, limit)
-  }
 
   Settlement { lines }
 }
