@@ -15,3 +15,13 @@ SPEC.md is a brief, so these are decided here until the owner says otherwise.
 4. Each deductible is taken once, and only from its own coverage.
 5. Nothing is paid or held for a basement item that the pool excludes.
 6. When my repairs are finished, I get exactly what was held back.
+
+## Other rules
+- A limit comes out of what's held first, and a deductible out of what's paid now first. So a coverage's payment now is what it would be if unfinished items were insured at cash value.
+- Items share a limit's cut or a deductible in proportion to the amounts that it comes out of. Odd cents go to the largest remainders, and then to the earlier item.
+- Rule 6 is about each coverage's total. Finishing one item can shift the items' shares of a deductible or a limit, but never lowers the total that's payable now.
+- Wear, the required insurance and each item's underinsurance are rounded to the nearest cent, with half a cent rounding up.
+- A policy without one of the coverages gives it a limit of 0.
+- The tables are refused if two limits overlap without nesting, if a limit has both building and contents categories, or if it lists a category that doesn't exist.
+- One bad item refuses the whole claim, and so does a total cost above $92,233,720,368,547,758.07.
+- An unknown JSON field is refused. The CSV needs all seven columns, in any order, and its other columns are ignored.
