@@ -10,6 +10,11 @@ pub spec fn allowed_for(lines: [Line], coverage: Coverage) -> Int {
   lines.sum(line => if line.coverage == coverage { line.allowed_cents() } else { 0 })
 }
 
+// Adds up one of a line's amounts, for one coverage or for both.
+pub spec fn total_for(lines: [Line], coverage: Coverage?, cents: fn(Line) -> Int) -> Int {
+  lines.sum(line => if coverage is none or line.coverage == coverage { cents(line) } else { 0 })
+}
+
 pub spec fn cut_from(lines: [Line], coverage: Coverage, reason: Reason) -> Int {
   lines.sum(line => if line.coverage == coverage { line.cut_for(reason) } else { 0 })
 }

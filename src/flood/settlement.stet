@@ -139,6 +139,11 @@ fn apply_terms(edit lines: [Line], coverage: Coverage, terms: Terms) {
 
 // The totals for one coverage, or for the whole claim if none is given.
 pub fn Settlement.totals(self, coverage: Coverage? = none) -> Totals {
+  claim result.claimed.units == total_for(@lines, coverage, line => line.claimed.units)
+  claim result.paid.units == total_for(@lines, coverage, line => line.paid.units)
+  claim result.held.units == total_for(@lines, coverage, line => line.held.units)
+  claim result.paid + result.held + result.disallowed == result.claimed
+
   var totals = Totals { claimed: 0, paid: 0, held: 0, disallowed: 0 }
   for line in @lines {
     if coverage is not none and line.coverage != coverage { continue }
