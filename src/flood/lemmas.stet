@@ -10,7 +10,11 @@ spec fn is_reduced(before: [Line], after: [Line]) -> Bool {
   after.size == before.size and every at in 0..before.size {
     after[at].item == before[at].item
       and after[at].coverage == before[at].coverage
-      and after[at].allowed_cents() <= before[at].allowed_cents()
+      and after[at].paid <= before[at].paid
+      and after[at].held <= before[at].held
+      and after[at].cut_for(:wear) == before[at].cut_for(:wear)
+      and after[at].cut_for(:basement) == before[at].cut_for(:basement)
+      and after[at].cut_for(:underinsurance) == before[at].cut_for(:underinsurance)
   }
 }
 

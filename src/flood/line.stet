@@ -1,6 +1,6 @@
 // One item's account. Money only moves between its parts, so none can appear or go missing.
 import ./damage { Item, Remedy }
-import ./money { Amount, Usd, fraction }
+import ./money { Amount, Usd, fraction, nearest }
 import ./policy { Coverage }
 
 pub type Reason =
@@ -13,6 +13,9 @@ pub type Reason =
 
 // An amount that's disallowed, and why.
 pub data Cut { reason: Reason, amount: Amount }
+
+// The two times that claims speak of: now, and when every repair has been finished.
+pub type Stage = now | in_the_end
 
 pub type Line {
   pub readonly item: Item,
@@ -44,12 +47,21 @@ pub spec fn Line.cut_for(self, reason: Reason) -> Int {
 
 pub spec fn Line.allowed_cents(self) -> Int { @paid.units + @held.units }
 
+// What has been paid for the item by a stage.
+pub spec fn Line.cents(self, stage: Stage) -> Int {
+  if stage is :now { @paid.units } else { @allowed_cents() }
+}
+
 // Whether this is an earlier line with nothing changed, except for a cut that has this reason.
 pub spec fn Line.is_cut_from(self, earlier: Line, reason: Reason) -> Bool {
   lost = earlier.allowed_cents() - @allowed_cents()
-  @item == earlier.item and @coverage == earlier.coverage and lost >= 0 and every other: Reason {
-    @cut_for(other) == earlier.cut_for(other) + if other == reason { lost } else { 0 }
-  }
+  @item == earlier.item
+    and @coverage == earlier.coverage
+    and @paid <= earlier.paid
+    and @held <= earlier.held
+    and every other: Reason {
+      @cut_for(other) == earlier.cut_for(other) + if other == reason { lost } else { 0 }
+    }
 }
 
 internal fn Line.hold(edit self, amount: Amount) {
@@ -83,6 +95,9 @@ internal fn Line.cap(edit self, reason: Reason, limit: Amount) {
 // however much of it is held.
 internal fn Line.scale(edit self, reason: Reason, part: Amount, whole: Amount) {
   require part < whole
+  claim @is_cut_from(old self, reason)
+  claim @paid.units == nearest(old @paid.units * part.units, whole.units)
+  claim @allowed_cents() == nearest((old self).allowed_cents() * part.units, whole.units)
 
   paid = fraction(@paid, part.units, whole.units)
   held = fraction(@allowed(), part.units, whole.units) - paid

@@ -8,6 +8,14 @@ pub type Percent = Decimal(2) where 0 <= it <= 100, "must be a percentage from 0
 pub fn fraction(amount: Amount, part: Int, whole: Int) -> Amount {
   require 0 <= part <= whole and whole > 0
   claim result <= amount
+  claim result.units == nearest(amount.units * part, whole)
 
   amount.mul_div(part, whole, :half_up) else never
+}
+
+// The whole number that's nearest to a quotient. A half rounds up.
+pub spec fn nearest(numerator: Int, denominator: Int) -> Int {
+  opaque
+
+  if denominator <= 0 { 0 } else { (2 * numerator + denominator) / (2 * denominator) }
 }

@@ -7,6 +7,7 @@ import ./line { Line, Reason }
 import ./money { Amount, Usd }
 import ./policy { Coverage, Policy, Terms }
 import ./tables { Category, Limit, Tables }
+import ./worth { after_basement, after_wear, insurance_needed, lowest_estimate, worth }
 
 // There's a line for each item, in the items' order.
 pub data Settlement { lines: List<Line> }
@@ -29,6 +30,7 @@ Refusal is Shown {
 // limits, and each coverage's deductible and limit. Fails with a Refusal, or with the tables' Flaw.
 pub fn settle(items: [Item], policy: Policy, tables: Tables) -> Settlement {
   claim if succeeds { accounts_for(result.lines, items, tables) }
+  claim if succeeds { are_assessed(result.lines, policy, tables) }
   claim if succeeds {
     every limit in tables.limits { allowed_under(result.lines, limit) <= limit.amount.units }
   }
@@ -56,6 +58,7 @@ fn check_total(items: [Item]) {
 
 fn assess_all(items: [Item], policy: Policy, tables: Tables) -> List<Line> {
   claim if succeeds { accounts_for(result, items, tables) }
+  claim if succeeds { are_assessed(result, policy, tables) }
   claim if succeeds {
     every line in result { is_before_terms(line) }
   }
@@ -74,6 +77,10 @@ fn assess_all(items: [Item], policy: Policy, tables: Tables) -> List<Line> {
 // Applies the rules that concern one item alone.
 fn assess(item: Item, category: Category, policy: Policy, required_insurance: Amount) -> Line {
   claim result.item == item and fits_category(result, category) and is_before_terms(result)
+  claim is_assessed(result, category, policy, required_insurance.units)
+  claim result.paid.units == worth(item, category, policy, required_insurance.units, :now)
+  claim result.allowed_cents()
+    == worth(item, category, policy, required_insurance.units, :in_the_end)
 
   var line = Line.new(item, category.coverage)
   wear = category.wear(line.claimed, item.age_years)
