@@ -1,6 +1,18 @@
 // The definitions that `settle`'s claims use. Amounts are in cents.
 part of settlement
 
+// The only reasons to refuse a claim are unsound limits, an unknown category and a total that's too
+// large to count.
+pub spec fn can_be_settled(items: [Item], tables: Tables) -> Bool {
+  tables.has_sound_limits()
+    and is_countable(items)
+    and every item in items { tables.categories.has(item.category) }
+}
+
+pub spec fn is_countable(items: [Item]) -> Bool {
+  items.sum(item => lowest_estimate(item)) <= 92_233_720_368_547_758_07
+}
+
 // What's paid or held for the items that a limit lists.
 pub spec fn allowed_under(lines: [Line], limit: Limit) -> Int {
   lines.sum(line => if limit.categories.has(line.item.category) { line.allowed_cents() } else { 0 })

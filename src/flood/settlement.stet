@@ -29,6 +29,7 @@ Refusal is Shown {
 // Takes each item through wear, the basement rule and underinsurance. Then applies the category
 // limits, and each coverage's deductible and limit. Fails with a Refusal, or with the tables' Flaw.
 pub fn settle(items: [Item], policy: Policy, tables: Tables) -> Settlement {
+  claim succeeds == can_be_settled(items, tables)
   claim if succeeds { accounts_for(result.lines, items, tables) }
   claim if succeeds { are_assessed(result.lines, policy, tables) }
   claim if succeeds {
@@ -50,6 +51,8 @@ pub fn settle(items: [Item], policy: Policy, tables: Tables) -> Settlement {
 
 // Every later sum is a part of this one, so none of them can overflow.
 fn check_total(items: [Item]) {
+  claim succeeds == is_countable(items)
+
   var total: Usd = 0
   for item in items {
     total = total.checked_add(item.cost()) else fail Refusal.too_large
@@ -57,6 +60,7 @@ fn check_total(items: [Item]) {
 }
 
 fn assess_all(items: [Item], policy: Policy, tables: Tables) -> List<Line> {
+  claim succeeds == every item in items { tables.categories.has(item.category) }
   claim if succeeds { accounts_for(result, items, tables) }
   claim if succeeds { are_assessed(result, policy, tables) }
   claim if succeeds {

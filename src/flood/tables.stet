@@ -52,21 +52,58 @@ pub fn read_tables(source: [u8]) -> Tables {
 // Limits have to nest, in each other and in one coverage. If they only overlapped, the payment
 // would depend on which was applied first.
 pub fn Tables.check_limits(self) {
+  claim succeeds == @has_sound_limits()
+
   for at, limit in @limits {
+    invariant every done in @limits[..at] {
+      @is_all_in(done, :building) or @is_all_in(done, :contents)
+    }
+
     var coverages = Set<Coverage>()
     for name in limit.categories {
+      invariant every done in limit.categories {
+        _rest.has(done) or (@categories.get(done) is some(its) and coverages.has(its.coverage))
+      }
+
       category = @categories.get(name) else fail Flaw.unknown_category(limit.name, name)
       coverages.add(category.coverage)
     }
 
     if coverages.size > 1 { fail Flaw.mixed_coverages(limit.name) }
+    prove not (coverages.has(:building) and coverages.has(:contents))
+    prove @is_all_in(limit, :building) or @is_all_in(limit, :contents)
     if @limits[at + 1..].first_where(other => limit.crosses(other)) is some(other) {
       fail Flaw.not_nested(limit.name, other.name)
     }
   }
 }
 
+// Each limit lists known categories from one coverage, and any two limits are nested or apart.
+pub spec fn Tables.has_sound_limits(self) -> Bool {
+  every limit in @limits {
+    (@is_all_in(limit, :building) or @is_all_in(limit, :contents)) and every other in @limits {
+      limit.is_inside(other) or other.is_inside(limit) or limit.is_apart_from(other)
+    }
+  }
+}
+
+pub spec fn Tables.is_all_in(self, limit: Limit, coverage: Coverage) -> Bool {
+  every name in limit.categories {
+    @categories.get(name) is some(category) and category.coverage == coverage
+  }
+}
+
+pub spec fn Limit.is_inside(self, other: Limit) -> Bool {
+  every name in @categories { other.categories.has(name) }
+}
+
+pub spec fn Limit.is_apart_from(self, other: Limit) -> Bool {
+  every name in @categories { not other.categories.has(name) }
+}
+
 fn Limit.crosses(self, other: Limit) -> Bool {
+  claim result == not (@is_inside(other) or other.is_inside(self) or @is_apart_from(other))
+
   @categories.has_any(other.categories)
     and not @categories.has_all(other.categories)
     and not other.categories.has_all(@categories)
