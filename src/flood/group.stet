@@ -18,6 +18,10 @@ internal spec fn Group.allowed(self, lines: [Line]) -> Int {
   lines.sum(line => if @has(line) { line.allowed_cents() } else { 0 })
 }
 
+internal spec fn Group.paid(self, lines: [Line]) -> Int {
+  lines.sum(line => if @has(line) { line.paid.units } else { 0 })
+}
+
 // Whether the only changes are cuts to the group's items, for this reason.
 internal spec fn Group.only_cuts(self, before: [Line], after: [Line], reason: Reason) -> Bool {
   after.size == before.size and every at in 0..before.size {
@@ -30,6 +34,7 @@ internal spec fn Group.only_cuts(self, before: [Line], after: [Line], reason: Re
 internal fn Group.cap(self, edit lines: [Line], reason: Reason, limit: Amount) {
   claim @only_cuts(old lines, lines, reason)
   claim @allowed(lines) == min(@allowed(old lines), limit.units)
+  claim @paid(lines) == min(@paid(old lines), limit.units)
 
   paid = @paid_cents(lines)
   held = @held_cents(lines)
@@ -43,6 +48,7 @@ internal fn Group.cap(self, edit lines: [Line], reason: Reason, limit: Amount) {
 internal fn Group.deduct(self, edit lines: [Line], deductible: Amount) {
   claim @only_cuts(old lines, lines, :deductible)
   claim @allowed(lines) == max(@allowed(old lines) - deductible.units, 0)
+  claim @paid(lines) == max(@paid(old lines) - deductible.units, 0)
 
   paid = @paid_cents(lines)
   held = @held_cents(lines)
@@ -86,9 +92,11 @@ fn Group.disallow_each(
 
   claim @only_cuts(old lines, lines, reason)
   claim @allowed(lines) == @allowed(old lines) - from_paid.sum() - from_held.sum()
+  claim @paid(lines) == @paid(old lines) - from_paid.sum()
 
   for at in 0..lines.size {
     invariant @allowed(lines) == @allowed(old lines) - from_paid[..at].sum() - from_held[..at].sum()
+    invariant @paid(lines) == @paid(old lines) - from_paid[..at].sum()
 
     lines[at].disallow(reason, Usd.units(from_paid[at]), Usd.units(from_held[at]))
   }

@@ -27,6 +27,11 @@ pub spec fn total_for(lines: [Line], coverage: Coverage?, cents: fn(Line) -> Int
   lines.sum(line => if coverage is none or line.coverage == coverage { cents(line) } else { 0 })
 }
 
+// What a coverage has paid by a stage.
+pub spec fn paid_by(lines: [Line], coverage: Coverage, stage: Stage) -> Int {
+  lines.sum(line => if line.coverage == coverage { line.cents(stage) } else { 0 })
+}
+
 pub spec fn cut_from(lines: [Line], coverage: Coverage, reason: Reason) -> Int {
   lines.sum(line => if line.coverage == coverage { line.cut_for(reason) } else { 0 })
 }

@@ -63,3 +63,64 @@ proof fn cuts_add_up(before: [Line], after: [Line], cut: Coverage, reason: Reaso
     one_cut_adds_up(before, after, cut, reason, coverage, other)
   }
 }
+
+// What each line has so far. That's 0 for a line under the other coverage.
+spec fn balances(lines: [Line], coverage: Coverage, stage: Stage) -> [Loss] {
+  lines.map(line => Loss {
+    category: line.item.category,
+    cents: if line.coverage == coverage { line.cents(stage) } else { 0 },
+  })
+}
+
+spec fn is_in_one_coverage(lines: [Line], limit: Limit) -> Bool {
+  any coverage: Coverage {
+    every line in lines {
+      line.coverage == coverage or not limit.categories.has(line.item.category)
+    }
+  }
+}
+
+// Applying the innermost limit doesn't change what will be left after them all.
+proof fn applying_first_limit(
+  before: [Line],
+  after: [Line],
+  limits: [Limit],
+  coverage: Coverage,
+  stage: Stage,
+) {
+  require limits.size > 0 and is_innermost_first(limits)
+
+  spec limit = limits[0]
+  spec group = Group.categories(limit.categories)
+
+  require is_in_one_coverage(before, limit)
+  require group.only_cuts(before, after, :category_limit(limit.name))
+  require group.allowed(after) == min(group.allowed(before), limit.amount.units)
+  require group.paid(after) == min(group.paid(before), limit.amount.units)
+
+  claim within(balances(after, coverage, stage), limits[1..])
+    == within(balances(before, coverage, stage), limits)
+
+  under_before = sum_of(only(balances(before, coverage, stage), limit, true))
+  under_after = sum_of(only(balances(after, coverage, stage), limit, true))
+  if every line in before { line.coverage == coverage or not group.has(line) } {
+    if stage is :now {
+      prove under_before == group.paid(before)
+      prove under_after == group.paid(after)
+    } else {
+      prove under_before == group.allowed(before)
+      prove under_after == group.allowed(after)
+    }
+  } else {
+    prove every line in before { line.coverage != coverage or not group.has(line) }
+    prove under_before == 0
+    prove under_after == 0
+  }
+
+  capping_first_limit(balances(before, coverage, stage), balances(after, coverage, stage), limits)
+}
+
+proof fn stages_match_group(lines: [Line], coverage: Coverage) {
+  claim paid_by(lines, coverage, :now) == Group.coverage(coverage).paid(lines)
+  claim paid_by(lines, coverage, :in_the_end) == Group.coverage(coverage).allowed(lines)
+}

@@ -2,11 +2,13 @@
 part guarantees, lemmas
 
 import ./damage { Item }
+import ./entitlement { Loss, after_terms, entitlement, losses_of, only, sum_of, within }
 import ./group { Group }
-import ./line { Line, Reason }
+import ./line { Line, Reason, Stage }
 import ./money { Amount, Usd }
+import ./nesting { capping_first_limit }
 import ./policy { Coverage, Policy, Terms }
-import ./tables { Category, Limit, Tables }
+import ./tables { Category, Limit, Tables, is_innermost_first }
 import ./worth { after_basement, after_wear, insurance_needed, lowest_estimate, worth }
 
 // There's a line for each item, in the items' order.
@@ -38,6 +40,11 @@ pub fn settle(items: [Item], policy: Policy, tables: Tables) -> Settlement {
 
   claim if succeeds { follows_terms(result.lines, :building, policy.building) }
   claim if succeeds { follows_terms(result.lines, :contents, policy.contents) }
+  claim if succeeds {
+    every coverage: Coverage, stage: Stage {
+      paid_by(result.lines, coverage, stage) == entitlement(items, policy, tables, coverage, stage)
+    }
+  }
 
   tables.check_limits()
   check_total(items)
@@ -65,6 +72,12 @@ fn assess_all(items: [Item], policy: Policy, tables: Tables) -> List<Line> {
   claim if succeeds { are_assessed(result, policy, tables) }
   claim if succeeds {
     every line in result { is_before_terms(line) }
+  }
+
+  claim if succeeds {
+    every coverage: Coverage, stage: Stage {
+      balances(result, coverage, stage) == losses_of(items, policy, tables, coverage, stage)
+    }
   }
 
   required_insurance = tables.required_insurance(policy.building_value)
@@ -110,14 +123,23 @@ fn assess(item: Item, category: Category, policy: Policy, required_insurance: Am
 
 fn apply_limits(edit lines: [Line], limits: [Limit]) {
   proved require every line in lines { is_before_terms(line) }
+  proved require is_innermost_first(limits)
+  proved require every limit in limits { is_in_one_coverage(lines, limit) }
   claim is_reduced(old lines, lines)
   claim every line in lines { is_before_terms(line) }
   claim every limit in limits { allowed_under(lines, limit) <= limit.amount.units }
+  claim every coverage: Coverage, stage: Stage {
+    paid_by(lines, coverage, stage) == within(balances(old lines, coverage, stage), limits)
+  }
 
   for at, limit in limits {
     invariant is_reduced(old lines, lines)
     invariant every line in lines { is_before_terms(line) }
     invariant every done in limits[..at] { allowed_under(lines, done) <= done.amount.units }
+    invariant every coverage: Coverage, stage: Stage {
+      within(balances(lines, coverage, stage), limits[at..])
+        == within(balances(old lines, coverage, stage), limits)
+    }
 
     spec before = lines
     Group.categories(limit.categories).cap(edit lines, :category_limit(limit.name), limit.amount)
@@ -125,6 +147,13 @@ fn apply_limits(edit lines: [Line], limits: [Limit]) {
       allowed_under(lines, done) <= allowed_under(before, done)
     } by {
       reducing_keeps_limit(before, lines, done)
+    }
+
+    prove every coverage: Coverage, stage: Stage {
+      within(balances(lines, coverage, stage), limits[at + 1..])
+        == within(balances(before, coverage, stage), limits[at..])
+    } by {
+      applying_first_limit(before, lines, limits[at..], coverage, stage)
     }
   }
 }
@@ -135,6 +164,14 @@ fn apply_terms(edit lines: [Line], coverage: Coverage, terms: Terms) {
   proved require cut_from(lines, coverage, :policy_limit) == 0
   claim is_reduced(old lines, lines)
   claim follows_terms(lines, coverage, terms)
+  claim every stage: Stage {
+    paid_by(lines, coverage, stage) == after_terms(paid_by(old lines, coverage, stage), terms)
+  }
+
+  claim every stage: Stage {
+    paid_by(lines, other, stage) == paid_by(old lines, other, stage)
+  }
+
   claim allowed_for(lines, other) == allowed_for(old lines, other)
   claim cut_from(lines, other, :deductible) == cut_from(old lines, other, :deductible)
   claim cut_from(lines, other, :policy_limit) == cut_from(old lines, other, :policy_limit)
@@ -146,6 +183,8 @@ fn apply_terms(edit lines: [Line], coverage: Coverage, terms: Terms) {
   spec deducted = lines
   covered.cap(edit lines, :policy_limit, terms.limit)
   proof cuts_add_up(deducted, lines, coverage, :policy_limit)
+  proof stages_match_group(before, coverage)
+  proof stages_match_group(lines, coverage)
 }
 
 // The totals for one coverage, or for the whole claim if none is given.

@@ -112,7 +112,31 @@ fn Limit.crosses(self, other: Limit) -> Bool {
 // An inner limit has to be applied first. Otherwise money that it disallows would use up room under
 // the outer one, at the expense of other items.
 pub fn Tables.limits_innermost_first(self) -> List<Limit> {
-  @limits.sorted_by(limit => limit.categories.size)
+  claim is_permutation(result, @limits)
+  claim if @has_sound_limits() { is_innermost_first(result) }
+
+  sorted = @limits.sorted_by(limit => limit.categories.size)
+  prove every later in 0..sorted.size, at in 0..=later {
+    if sorted[later].is_inside(sorted[at]) { sorted[at].is_inside(sorted[later]) }
+  } by {
+    same_size_is_same(sorted[later], sorted[at])
+  }
+
+  sorted
+}
+
+pub spec fn is_innermost_first(limits: [Limit]) -> Bool {
+  every later in 0..limits.size, at in 0..=later {
+    limits[at].is_inside(limits[later]) or limits[at].is_apart_from(limits[later])
+  }
+}
+
+// A limit that's inside another, and no smaller, has the same categories.
+proof fn same_size_is_same(inner: Limit, outer: Limit) {
+  require inner.is_inside(outer) and inner.categories.size >= outer.categories.size
+  claim outer.is_inside(inner)
+
+  pigeonhole(inner.categories.keys(), name => name, outer.categories.keys())
 }
 
 // Wear grows evenly with age, until it reaches the category's maximum.

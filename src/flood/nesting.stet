@@ -1,0 +1,55 @@
+// Lemmas about `within`, which says what's left under nested limits.
+import ./entitlement { Loss, only, sum_of, within }
+import ./tables { Limit }
+
+// `after` is `before` with no more than a limit left under it, and nothing else changed.
+pub spec fn is_capped(before: [Loss], after: [Loss], limit: Limit) -> Bool {
+  after.size == before.size
+    and sum_of(only(after, limit, true))
+      == min(sum_of(only(before, limit, true)), limit.amount.units)
+    and every at in 0..before.size {
+      after[at].category == before[at].category
+        and (limit.categories.has(before[at].category) or after[at].cents == before[at].cents)
+    }
+}
+
+pub proof fn capping_first_limit(before: [Loss], after: [Loss], limits: [Limit]) {
+  require limits.size > 0 and is_capped(before, after, limits[0])
+  require every other in limits { limits[0].is_inside(other) or limits[0].is_apart_from(other) }
+  claim within(after, limits[1..]) == within(before, limits)
+  decreases limits.size
+
+  first = limits[0]
+  outer = limits[limits.size - 1]
+  others = limits[..limits.size - 1]
+  if limits.size == 1 {
+    prove only(after, first, false) == only(before, first, false)
+    prove sum_of(after) == sum_of(only(after, first, true)) + sum_of(only(after, first, false))
+  } else {
+    side_is_capped(before, after, first, outer, true)
+    side_is_capped(before, after, first, outer, false)
+    capping_first_limit(only(before, outer, true), only(after, outer, true), others)
+    capping_first_limit(only(before, outer, false), only(after, outer, false), others)
+    prove limits[1..][..limits.size - 2] == others[1..]
+  }
+}
+
+proof fn side_is_capped(
+  before: [Loss],
+  after: [Loss],
+  limit: Limit,
+  outer: Limit,
+  is_listed: Bool,
+) {
+  require is_capped(before, after, limit)
+  require limit.is_inside(outer) or limit.is_apart_from(outer)
+  claim is_capped(only(before, outer, is_listed), only(after, outer, is_listed), limit)
+
+  if (if is_listed { limit.is_inside(outer) } else { limit.is_apart_from(outer) }) {
+    prove only(only(before, outer, is_listed), limit, true) == only(before, limit, true)
+    prove only(only(after, outer, is_listed), limit, true) == only(after, limit, true)
+  } else {
+    prove sum_of(only(only(before, outer, is_listed), limit, true)) == 0
+    prove sum_of(only(only(after, outer, is_listed), limit, true)) == 0
+  }
+}
