@@ -22,9 +22,21 @@ pub spec fn allowed_for(lines: [Line], coverage: Coverage) -> Int {
   lines.sum(line => if line.coverage == coverage { line.allowed_cents() } else { 0 })
 }
 
-// Adds up one of a line's amounts, for one coverage or for both.
-pub spec fn total_for(lines: [Line], coverage: Coverage?, cents: fn(Line) -> Int) -> Int {
-  lines.sum(line => if coverage is none or line.coverage == coverage { cents(line) } else { 0 })
+// These three add up one coverage, or the whole claim if none is given.
+pub spec fn total_claimed(lines: [Line], coverage: Coverage?) -> Int {
+  lines.sum(line => if coverage is none or line.coverage == coverage {
+    line.claimed.units
+  } else {
+    0
+  })
+}
+
+pub spec fn total_paid(lines: [Line], coverage: Coverage?) -> Int {
+  lines.sum(line => if coverage is none or line.coverage == coverage { line.paid.units } else { 0 })
+}
+
+pub spec fn total_held(lines: [Line], coverage: Coverage?) -> Int {
+  lines.sum(line => if coverage is none or line.coverage == coverage { line.held.units } else { 0 })
 }
 
 // What a coverage has paid by a stage.

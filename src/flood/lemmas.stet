@@ -124,3 +124,42 @@ proof fn stages_match_group(lines: [Line], coverage: Coverage) {
   claim paid_by(lines, coverage, :now) == Group.coverage(coverage).paid(lines)
   claim paid_by(lines, coverage, :in_the_end) == Group.coverage(coverage).allowed(lines)
 }
+
+proof fn totals_match_stages(lines: [Line], coverage: Coverage?) {
+  spec paid = total_paid(lines, coverage)
+  spec held = total_held(lines, coverage)
+  claim if coverage is some(one) {
+    paid == paid_by(lines, one, :now) and paid + held == paid_by(lines, one, :in_the_end)
+  } else {
+    paid == paid_by(lines, :building, :now) + paid_by(lines, :contents, :now)
+      and paid + held
+        == paid_by(lines, :building, :in_the_end) + paid_by(lines, :contents, :in_the_end)
+  }
+}
+
+proof fn finishing_keeps_entitlement(
+  earlier: [Item],
+  later: [Item],
+  policy: Policy,
+  tables: Tables,
+  coverage: Coverage,
+) {
+  require has_progressed(earlier, later)
+  claim entitlement(later, policy, tables, coverage, :in_the_end)
+    == entitlement(earlier, policy, tables, coverage, :in_the_end)
+  claim entitlement(later, policy, tables, coverage, :now)
+    >= entitlement(earlier, policy, tables, coverage, :now)
+
+  prove losses_of(later, policy, tables, coverage, :in_the_end)
+    == losses_of(earlier, policy, tables, coverage, :in_the_end)
+
+  before = losses_of(earlier, policy, tables, coverage, :now)
+  after = losses_of(later, policy, tables, coverage, :now)
+  prove every at in 0..earlier.size { before[at].cents <= after[at].cents } by {
+    if tables.categories.get(earlier[at].category) is some(category) {
+      worth_never_falls(earlier[at], category, policy, insurance_needed(policy, tables))
+    }
+  }
+
+  more_leaves_more(before, after, tables.limits_innermost_first())
+}

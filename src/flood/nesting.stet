@@ -53,3 +53,21 @@ proof fn side_is_capped(
     prove sum_of(only(only(after, outer, is_listed), limit, true)) == 0
   }
 }
+
+pub spec fn is_at_most(smaller: [Loss], larger: [Loss]) -> Bool {
+  smaller.size == larger.size and every at in 0..smaller.size {
+    smaller[at].category == larger[at].category and smaller[at].cents <= larger[at].cents
+  }
+}
+
+pub proof fn more_leaves_more(smaller: [Loss], larger: [Loss], limits: [Limit]) {
+  require is_at_most(smaller, larger)
+  claim within(smaller, limits) <= within(larger, limits)
+  decreases limits.size
+
+  if limits.last() is some(outer) {
+    others = limits[..limits.size - 1]
+    more_leaves_more(only(smaller, outer, true), only(larger, outer, true), others)
+    more_leaves_more(only(smaller, outer, false), only(larger, outer, false), others)
+  }
+}

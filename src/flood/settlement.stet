@@ -1,15 +1,17 @@
 // Settles a claim. This is where a user of the library starts.
-part guarantees, lemmas
+part guarantees, laws, lemmas
 
 import ./damage { Item }
 import ./entitlement { Loss, after_terms, entitlement, losses_of, only, sum_of, within }
 import ./group { Group }
 import ./line { Line, Reason, Stage }
-import ./money { Amount, Usd }
-import ./nesting { capping_first_limit }
+import ./money { Amount, Usd, nearest }
+import ./nesting { capping_first_limit, more_leaves_more }
 import ./policy { Coverage, Policy, Terms }
 import ./tables { Category, Limit, Tables, is_innermost_first }
-import ./worth { after_basement, after_wear, insurance_needed, lowest_estimate, worth }
+import ./worth {
+  after_basement, after_wear, insurance_needed, lowest_estimate, worth, worth_never_falls,
+}
 
 // There's a line for each item, in the items' order.
 pub data Settlement { lines: List<Line> }
@@ -189,9 +191,9 @@ fn apply_terms(edit lines: [Line], coverage: Coverage, terms: Terms) {
 
 // The totals for one coverage, or for the whole claim if none is given.
 pub fn Settlement.totals(self, coverage: Coverage? = none) -> Totals {
-  claim result.claimed.units == total_for(@lines, coverage, line => line.claimed.units)
-  claim result.paid.units == total_for(@lines, coverage, line => line.paid.units)
-  claim result.held.units == total_for(@lines, coverage, line => line.held.units)
+  claim result.claimed.units == total_claimed(@lines, coverage)
+  claim result.paid.units == total_paid(@lines, coverage)
+  claim result.held.units == total_held(@lines, coverage)
   claim result.paid + result.held + result.disallowed == result.claimed
 
   var totals = Totals { claimed: 0, paid: 0, held: 0, disallowed: 0 }

@@ -52,3 +52,13 @@ pub spec fn worth(
   if category.coverage is :contents or insured >= needed { return restricted }
   nearest(restricted * insured, needed)
 }
+
+pub proof fn worth_never_falls(item: Item, category: Category, policy: Policy, needed: Int) {
+  claim worth(item, category, policy, needed, :now)
+    <= worth(item, category, policy, needed, :in_the_end)
+
+  now = after_basement(item, category, after_wear(item, category, policy, :now))
+  in_the_end = after_basement(item, category, after_wear(item, category, policy, :in_the_end))
+  prove now <= in_the_end
+  prove now * policy.building.limit.units <= in_the_end * policy.building.limit.units
+}
