@@ -62,3 +62,15 @@ pub spec fn within(losses: [Loss], limits: [Limit]) -> Int {
   min(within(only(losses, outer, true), others), outer.amount.units)
     + within(only(losses, outer, false), others)
 }
+
+pub spec fn is_at_most(smaller: [Loss], larger: [Loss]) -> Bool {
+  smaller.size == larger.size and every at in 0..smaller.size {
+    smaller[at].category == larger[at].category and smaller[at].cents <= larger[at].cents
+  }
+}
+
+// No amount is negative, and no limit is exceeded.
+pub spec fn fits_limits(losses: [Loss], limits: [Limit]) -> Bool {
+  losses.all(loss => loss.cents >= 0)
+    and every limit in limits { sum_of(only(losses, limit, true)) <= limit.amount.units }
+}

@@ -43,3 +43,39 @@ pub proof fn finishing_pays_what_was_held(
     }
   }
 }
+
+// The limits never cost a homeowner more than they have to. However else the money were shared
+// among the items, no more would be paid, now or in the end. This doesn't depend on the order in
+// which limits are applied.
+pub proof fn no_other_sharing_pays_more(
+  items: [Item],
+  policy: Policy,
+  tables: Tables,
+  coverage: Coverage,
+  stage: Stage,
+  offer: [Loss],
+) {
+  spec worths = losses_of(items, policy, tables, coverage, stage)
+
+  require is_at_most(offer, worths) and fits_limits(offer, tables.limits)
+
+  claim if settle(items, policy, tables) returns settlement {
+    paid_by(settlement.lines, coverage, stage) >= after_terms(sum_of(offer), policy.terms(coverage))
+  }
+
+  fitting_loses_nothing(offer, tables.limits_innermost_first())
+  more_leaves_more(offer, worths, tables.limits_innermost_first())
+}
+
+// Nothing is disallowed without a cause: a new item has no wear, an item above the basement has no
+// basement cut, and a building that's insured for its whole value isn't underinsured.
+pub proof fn no_cut_without_cause(items: [Item], policy: Policy, tables: Tables, at: Int) {
+  require 0 <= at < items.size
+  claim if settle(items, policy, tables) returns settlement {
+    line = settlement.lines[at]
+    (items[at].age_years > 0 or (line.cut_for(:wear) == 0 and line.held == 0))
+      and (items[at].location is :basement or line.cut_for(:basement) == 0)
+      and ((line.coverage is :building and policy.building.limit < policy.building_value)
+        or line.cut_for(:underinsurance) == 0)
+  }
+}

@@ -1,5 +1,5 @@
 // Lemmas about `within`, which says what's left under nested limits.
-import ./entitlement { Loss, only, sum_of, within }
+import ./entitlement { Loss, fits_limits, is_at_most, only, sum_of, within }
 import ./tables { Limit }
 
 // `after` is `before` with no more than a limit left under it, and nothing else changed.
@@ -54,12 +54,6 @@ proof fn side_is_capped(
   }
 }
 
-pub spec fn is_at_most(smaller: [Loss], larger: [Loss]) -> Bool {
-  smaller.size == larger.size and every at in 0..smaller.size {
-    smaller[at].category == larger[at].category and smaller[at].cents <= larger[at].cents
-  }
-}
-
 pub proof fn more_leaves_more(smaller: [Loss], larger: [Loss], limits: [Limit]) {
   require is_at_most(smaller, larger)
   claim within(smaller, limits) <= within(larger, limits)
@@ -69,5 +63,22 @@ pub proof fn more_leaves_more(smaller: [Loss], larger: [Loss], limits: [Limit]) 
     others = limits[..limits.size - 1]
     more_leaves_more(only(smaller, outer, true), only(larger, outer, true), others)
     more_leaves_more(only(smaller, outer, false), only(larger, outer, false), others)
+  }
+}
+
+pub proof fn fitting_loses_nothing(losses: [Loss], limits: [Limit]) {
+  require fits_limits(losses, limits)
+  claim within(losses, limits) == sum_of(losses)
+  decreases limits.size
+
+  if limits.last() is some(outer) {
+    others = limits[..limits.size - 1]
+    prove every limit in others, is_listed: Bool {
+      sum_of(only(only(losses, outer, is_listed), limit, true)) <= sum_of(only(losses, limit, true))
+    }
+
+    fitting_loses_nothing(only(losses, outer, true), others)
+    fitting_loses_nothing(only(losses, outer, false), others)
+    prove sum_of(losses) == sum_of(only(losses, outer, true)) + sum_of(only(losses, outer, false))
   }
 }

@@ -2,11 +2,13 @@
 part guarantees, laws, lemmas
 
 import ./damage { Item }
-import ./entitlement { Loss, after_terms, entitlement, losses_of, only, sum_of, within }
+import ./entitlement {
+  Loss, after_terms, entitlement, fits_limits, is_at_most, losses_of, only, sum_of, within,
+}
 import ./group { Group }
 import ./line { Line, Reason, Stage }
 import ./money { Amount, Usd, nearest }
-import ./nesting { capping_first_limit, more_leaves_more }
+import ./nesting { capping_first_limit, fitting_loses_nothing, more_leaves_more }
 import ./policy { Coverage, Policy, Terms }
 import ./tables { Category, Limit, Tables, is_innermost_first }
 import ./worth {
