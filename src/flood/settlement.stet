@@ -5,7 +5,7 @@ import ./damage { Item }
 import ./entitlement {
   Loss, after_terms, entitlement, fits_limits, is_at_most, losses_of, only, sum_of, within,
 }
-import ./group { Group }
+import ./group { Group, can_be_added }
 import ./line { Line, Reason, Stage }
 import ./money { Amount, Usd, nearest }
 import ./nesting { capping_first_limit, fitting_loses_nothing, more_leaves_more }
@@ -35,6 +35,7 @@ Refusal is Shown {
 // Takes each item through wear, the basement rule and underinsurance. Then applies the category
 // limits, and each coverage's deductible and limit. Fails with a Refusal, or with the tables' Flaw.
 pub fn settle(items: [Item], policy: Policy, tables: Tables) -> Settlement {
+  claim never panics
   claim succeeds == can_be_settled(items, tables)
   claim if succeeds { accounts_for(result.lines, items, tables) }
   claim if succeeds { are_assessed(result.lines, policy, tables) }
@@ -53,6 +54,7 @@ pub fn settle(items: [Item], policy: Policy, tables: Tables) -> Settlement {
   tables.check_limits()
   check_total(items)
   var lines = assess_all(items, policy, tables)
+  prove lines.sum(line => line.allowed_cents()) <= items.sum(item => lowest_estimate(item))
   apply_limits(edit lines, tables.limits_innermost_first())
   apply_terms(edit lines, :building, policy.building)
   apply_terms(edit lines, :contents, policy.contents)
@@ -127,8 +129,11 @@ fn assess(item: Item, category: Category, policy: Policy, required_insurance: Am
 
 fn apply_limits(edit lines: [Line], limits: [Limit]) {
   proved require every line in lines { is_before_terms(line) }
+  proved require can_be_added(lines)
   proved require is_innermost_first(limits)
   proved require every limit in limits { is_in_one_coverage(lines, limit) }
+  claim never panics
+  claim can_be_added(lines)
   claim is_reduced(old lines, lines)
   claim every line in lines { is_before_terms(line) }
   claim every limit in limits { allowed_under(lines, limit) <= limit.amount.units }
@@ -138,6 +143,7 @@ fn apply_limits(edit lines: [Line], limits: [Limit]) {
 
   for at, limit in limits {
     invariant is_reduced(old lines, lines)
+    invariant can_be_added(lines)
     invariant every line in lines { is_before_terms(line) }
     invariant every done in limits[..at] { allowed_under(lines, done) <= done.amount.units }
     invariant every coverage: Coverage, stage: Stage {
@@ -147,6 +153,7 @@ fn apply_limits(edit lines: [Line], limits: [Limit]) {
 
     spec before = lines
     Group.categories(limit.categories).cap(edit lines, :category_limit(limit.name), limit.amount)
+    prove allowed_under(lines, limit) == Group.categories(limit.categories).allowed(lines)
     prove every done in limits[..at] {
       allowed_under(lines, done) <= allowed_under(before, done)
     } by {
@@ -164,8 +171,11 @@ fn apply_limits(edit lines: [Line], limits: [Limit]) {
 
 fn apply_terms(edit lines: [Line], coverage: Coverage, terms: Terms) {
   spec other = if coverage is :building { Coverage.contents } else { Coverage.building }
+  proved require can_be_added(lines)
   proved require cut_from(lines, coverage, :deductible) == 0
   proved require cut_from(lines, coverage, :policy_limit) == 0
+  claim never panics
+  claim can_be_added(lines)
   claim is_reduced(old lines, lines)
   claim follows_terms(lines, coverage, terms)
   claim every stage: Stage {
