@@ -55,3 +55,22 @@ test "a bad row is refused, with its line and column" {
 test "a misspelled column isn't taken to mean that nothing can be repaired" {
   expect read_items(header.replace("repair_cost", "repair")) fails csv.RecordError { .. }
 }
+
+test "each of the seven columns is needed" {
+  var names = header.trim().split(',').list()
+  _ = names.remove(each(0..7))
+  expect read_items(names.join(",") + "\n") fails csv.RecordError { .. }
+}
+
+test "columns may be in any order, and others are ignored" {
+  text = "finished,replacement_cost,room,repair_cost,age_years,location,category,description\n"
+    + "no,100,Hall,40,2.5,ground_floor,doors,Door\n"
+  expect read_items(text) == [door(40, 100)]
+}
+
+test "an item isn't taken to be finished, or unfinished, without a plain answer" {
+  answer = each("", "partly")
+  expect read_items(header + "Door,doors,ground_floor,1,5,9,{answer}\n") fails csv.RecordError {
+    ..,
+  }
+}
