@@ -1,5 +1,23 @@
-// What a homeowner can rely on, in terms of the totals that the statement shows.
+// Laws that a homeowner can rely on. Each follows from the claims of `settle` and `totals`.
 part of settlement
+
+// "Payable now" is what the two coverages owe now, and "Held until repairs are finished" is the
+// rest of what they owe in the end.
+pub proof fn totals_are_what_is_owed(items: [Item], policy: Policy, tables: Tables) {
+  claim if settle(items, policy, tables) returns settlement and settlement.totals() returns totals {
+    totals.paid.units == owed(items, policy, tables, :now)
+      and totals.paid.units + totals.held.units == owed(items, policy, tables, :in_the_end)
+  }
+
+  if settle(items, policy, tables) returns settlement {
+    totals_match_stages(settlement.lines, none)
+  }
+}
+
+pub spec fn owed(items: [Item], policy: Policy, tables: Tables, stage: Stage) -> Int {
+  entitlement(items, policy, tables, :building, stage)
+    + entitlement(items, policy, tables, :contents, stage)
+}
 
 // The same items, of which some more may be finished.
 pub spec fn has_progressed(earlier: [Item], later: [Item]) -> Bool {
@@ -20,9 +38,9 @@ pub proof fn finishing_pays_what_was_held(
   require has_progressed(earlier, later)
   claim can_be_settled(later, tables) == can_be_settled(earlier, tables)
   claim if settle(earlier, policy, tables) returns first
-      and settle(later, policy, tables) returns second {
-    before = first.totals(coverage)
-    after = second.totals(coverage)
+      and settle(later, policy, tables) returns second
+      and first.totals(coverage) returns before
+      and second.totals(coverage) returns after {
     after.paid >= before.paid
       and after.paid + after.held == before.paid + before.held
       and (after.held == 0 or any item in later { not item.is_finished })
