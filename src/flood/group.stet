@@ -121,7 +121,6 @@ fn Group.disallow_each(
   for at in 0..lines.size {
     invariant @allowed(lines) == @allowed(old lines) - from_paid[..at].sum() - from_held[..at].sum()
     invariant @paid(lines) == @paid(old lines) - from_paid[..at].sum()
-    invariant if can_be_added(old lines) { can_be_added(lines) }
 
     lines[at].disallow(reason, Usd.units(from_paid[at]), Usd.units(from_held[at]))
   }

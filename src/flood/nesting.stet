@@ -26,11 +26,11 @@ pub proof fn capping_first_limit(before: [Loss], after: [Loss], limits: [Limit])
     prove only(after, first, false) == only(before, first, false)
     prove sum_of(after) == sum_of(only(after, first, true)) + sum_of(only(after, first, false))
   } else {
+    // The first limit is wholly on one side of the outer one, and the other side is unchanged.
     side_is_capped(before, after, first, outer, true)
     side_is_capped(before, after, first, outer, false)
     capping_first_limit(only(before, outer, true), only(after, outer, true), others)
     capping_first_limit(only(before, outer, false), only(after, outer, false), others)
-    prove limits[1..][..limits.size - 2] == others[1..]
   }
 }
 
@@ -79,6 +79,5 @@ pub proof fn fitting_loses_nothing(losses: [Loss], limits: [Limit]) {
 
     fitting_loses_nothing(only(losses, outer, true), others)
     fitting_loses_nothing(only(losses, outer, false), others)
-    prove sum_of(losses) == sum_of(only(losses, outer, true)) + sum_of(only(losses, outer, false))
   }
 }

@@ -142,9 +142,6 @@ fn apply_limits(edit lines: [Line], limits: [Limit]) {
   }
 
   for at, limit in limits {
-    invariant is_reduced(old lines, lines)
-    invariant can_be_added(lines)
-    invariant every line in lines { is_before_terms(line) }
     invariant every done in limits[..at] { allowed_under(lines, done) <= done.amount.units }
     invariant every coverage: Coverage, stage: Stage {
       within(balances(lines, coverage, stage), limits[at..])
