@@ -15,10 +15,13 @@ SPEC.md is a brief, so these are decided here until the owner says otherwise.
 4. Each deductible is taken once, and only from its own coverage.
 5. Nothing is paid or held for a basement item that the pool excludes.
 6. When my repairs are finished, I get exactly what was held back.
+7. Wear, the basement rule, underinsurance and the limits take no more from me than they have to.
+8. Once its files are read, my claim is settled unless the tables are unsound, an item's category is unknown or the total is too large to count.
 
 ## Other rules
 - A limit comes out of what's held first, and a deductible out of what's paid now first. So a coverage's payment now is what it would be if unfinished items were insured at cash value.
 - Items share a limit's cut or a deductible in proportion to the amounts that it comes out of. Odd cents go to the largest remainders, and then to the earlier item.
+- Two limits on the same categories are applied in the order that the tables list them.
 - Rule 6 is about each coverage's total. Finishing one item can shift the items' shares of a deductible or a limit, but never lowers the total that's payable now.
 - Wear, the required insurance and each item's underinsurance are rounded to the nearest cent, with half a cent rounding up.
 - A policy without one of the coverages gives it a limit of 0.

@@ -77,16 +77,31 @@ pub fn summary(items_csv: Str, policy_json: Str, tables_json: Str) -> Text {
 
 ## What's proved, and what's tested
 
-Proved, for every settlement that `settle` returns:
-- Each item has its own line. The amounts paid, held and disallowed add up to the amount claimed, and none is negative.
+The proofs start at the `Item`, `Policy` and `Tables` records, and stop at the numbers that `settle` and `totals` return. The claims are on those two functions and on `Line`, and in src/flood/laws.stet. The amounts that they compare with are defined in worth.stet and entitlement.stet.
+
+Proved, for every call of `settle`:
+- It refuses a claim only if the tables' limits are unsound, an item's category isn't in the tables, or the total cost is too large to count, and it always refuses those. Limits are unsound if they overlap without nesting, mix the coverages or list an unknown category.
+- It never panics, unless memory runs out. So none of its arithmetic overflows, and no cut is more than an item has left.
+
+Proved, for each item of a settlement:
+- It has its own line. The amounts paid, held and disallowed add up to the amount claimed, and none is negative.
 - Repair is chosen exactly when it's possible and costs no more than replacement, and the amount claimed is the chosen remedy's cost.
-- What's paid and held together is within every category limit, however they nest, and within each coverage's limit.
-- Under each coverage, the items' shares of the deductible add up to exactly one deductible, or to the whole remaining loss if that's smaller. The rest is paid or held, up to the policy's limit.
+- Wear, the basement rule and underinsurance each disallow exactly their amount, to the cent. Limits and deductibles can only lower what those leave to be paid, and to be held.
+- A new item has no wear, an item above the basement has no basement cut, and nothing is disallowed for underinsurance if the building is insured for its whole value.
 - A basement item gets nothing if its category is excluded there, and no more than its basement limit if it has one.
-- Nothing is held for a finished item.
+- Nothing is held for it if it's finished.
 
-Only tested, by examples and against a plain model on generated claims:
-- The amounts of wear and underinsurance, and that basement rules and category limits take no more than they have to.
-- The split between paid and held, and that finishing the repairs pays exactly what was held.
+Proved, for each coverage of a settlement:
+- What's paid and held together is within every category limit, however they nest, and within the coverage's limit.
+- The items' shares of the deductible add up to exactly one deductible, or to the whole remaining loss if that's smaller.
+- What's paid and held together is exactly what the items are worth within the category limits, less the deductible, up to the policy's limit. What's paid now is exactly the same, with unfinished items at cash value.
+- No other way of sharing the category limits among the items would pay more, now or in the end.
+- The totals add up the lines, for one coverage or for both. So the whole claim's totals, paid and held, are exactly the two coverages' amounts together.
+- Finishing some repairs never lowers what's payable now, and doesn't change what's paid and held together. Finishing them all pays exactly what was held. That's true of the totals, and not of each item, whose share of a deductible or a limit can shift.
 
-Only tested by examples: how a cut is shared among items, which inputs are refused, reading the files, and the printed statement. That the arithmetic doesn't overflow, and that no cut is more than an item has left, is checked at run time.
+Only tested, by examples and against a plain model of each item's account:
+- Each item's own share of a limit or a deductible, who gets the odd cents, the limit's name on a cut, and the order of the cuts. The generated claims have any tree of limits over up to four categories in each coverage, and up to twelve items.
+
+Only tested, mostly by examples: which reason a refusal gives, reading the three files, the printed statement and the exit codes.
+
+Checked at run time: that `totals` doesn't overflow, and that a record that you build yourself has no negative amount, no percentage above 100 and no item without a cost.
