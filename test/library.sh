@@ -1,5 +1,6 @@
 #!/bin/sh
-# Adds the library to a new project, as README.md says to, and settles the example from there.
+# Adds the library to a new project, as README.md says to, and uses it from there. A name,
+# a field or a message that's hidden from other projects fails here, and in no other test.
 set -eu
 
 project=$(cd "$(dirname "$0")/.." && pwd)
@@ -9,20 +10,73 @@ stet add "$project/src/flood" pool/settlement
 cp "$project"/example/* src/
 
 cat > src/main.stet <<'END'
-import pool/settlement { settle }
-import pool/settlement/damage { read_items }
-import pool/settlement/policy { read_policy }
-import pool/settlement/tables { read_tables }
+import pool/settlement { Refusal, Totals, settle }
+import pool/settlement/damage { Item, read_items }
+import pool/settlement/line { Cut }
+import pool/settlement/money { Amount }
+import pool/settlement/policy { Policy, Terms, read_policy }
+import pool/settlement/statement { statement }
+import pool/settlement/tables { Category, Flaw, Limit, Tables, read_tables }
 
 const items_csv: Str = embed "items.csv"
 const policy_json: Str = embed "policy.json"
 const tables_json: Str = embed "tables.json"
+const expected_statement: Str = embed "statement.txt"
 
 fn main() {}
 
 test "the example is settled" {
   settled = settle(read_items(items_csv), read_policy(policy_json), read_tables(tables_json))
   expect (settled.totals().paid, settled.totals().held) == (10_500, 4_500)
+  expect statement(settled) == expected_statement
+}
+
+const rings = Category {
+  coverage: :contents,
+  wear_percent_per_year: 10,
+  max_wear_percent: 50,
+  in_basement: :up_to(900),
+}
+
+const terms = Terms { limit: 5000, deductible: 100, basis: :replacement_cost }
+const cover = Policy { building_value: 5000, building: terms, contents: terms }
+
+fn limit_on(category: Str) -> Tables {
+  Tables {
+    insurance_to_value_percent: 80,
+    categories: Map.of_pairs([("rings", rings)]),
+    limits: [Limit { name: "jewelry", amount: 800, categories: Set.of([Text(category)]) }],
+  }
+}
+
+fn lost(category: Str, cost: Amount = 1000) -> Item {
+  Item { description: "Ring", category, location: :basement, age_years: 3, replacement_cost: cost }
+}
+
+test "records can be built by hand, and each line can be read" {
+  settled = settle([lost("rings")], cover, limit_on("rings"))
+  ring = settled.lines[0]
+  expect (ring.remedy, ring.claimed, ring.paid, ring.held) == (:replace, 1000, 600, 100)
+  expect ring.cuts == [
+    Cut { reason: :basement, amount: 100 },
+    Cut { reason: :category_limit("jewelry"), amount: 100 },
+    Cut { reason: :deductible, amount: 100 },
+  ]
+  expect settled.totals(:contents) == Totals { claimed: 1000, paid: 600, held: 100, disallowed: 300 }
+}
+
+fn refusal(item: Item, pool: Tables) -> Text {
+  _ = settle([item], cover, pool) catch e { return "{e}" }
+  "settled"
+}
+
+test "a refusal can be told apart, and shown" {
+  expect settle([lost("boats")], cover, limit_on("rings")) fails Refusal.unknown_category(1, "boats")
+  expect settle([], cover, limit_on("ring")) fails Flaw.unknown_category("jewelry", "ring")
+  expect refusal(lost("boats"), limit_on("rings"))
+    == `item 1 has the category "boats", which isn't in the tables`
+  expect refusal(lost("rings"), limit_on("ring"))
+    == `the limit "jewelry" lists "ring", which isn't a category`
 }
 END
 
