@@ -58,13 +58,17 @@ example/ has one of each. Amounts are dollars. They, ages and percentages may ha
 
 ## Using the library
 
-The library is src/flood/, and it reads no files itself. Build the `Item`, `Policy` and `Tables` records yourself, or read them from text, as this module in src/ would:
+The library is src/flood/, and it reads no files itself. Add it to your own project, where DIR is this one:
+
+    stet add DIR/src/flood pool/settlement
+
+Then build the `Item`, `Policy` and `Tables` records yourself, or read them from text:
 
 ```stet
-import ./flood/damage { read_items }
-import ./flood/policy { read_policy }
-import ./flood/settlement { settle }
-import ./flood/tables { read_tables }
+import pool/settlement { settle }
+import pool/settlement/damage { read_items }
+import pool/settlement/policy { read_policy }
+import pool/settlement/tables { read_tables }
 
 pub fn summary(items_csv: Str, policy_json: Str, tables_json: Str) -> Text {
   settlement = settle(read_items(items_csv), read_policy(policy_json), read_tables(tables_json))

@@ -1,4 +1,6 @@
 // The adjuster's list of damaged items, and the choice between repairing and replacing each one.
+pub module
+
 import csv
 import ./money { Amount }
 
@@ -21,7 +23,7 @@ pub data Item {
 pub Item is csv.Csv { is_finished as "finished" }
 
 // Reads CSV that has a header row, and a column for each of an item's fields.
-pub fn read_items(text: Str) -> List<Item> {
+pub fn read_items(text: Str) -> List<Item> fails csv.ParseError | csv.RecordError {
   csv.decode<Item>(text, ',', csv.RecordOptions { trim_cells: true })
 }
 

@@ -65,7 +65,7 @@ pub proof fn finishing_pays_what_was_held(
 // The limits never cost a homeowner more than they have to. However else the money were shared
 // among the items, no more would be paid, now or in the end. This doesn't depend on the order in
 // which limits are applied.
-pub proof fn no_other_sharing_pays_more(
+internal proof fn no_other_sharing_pays_more(
   items: [Item],
   policy: Policy,
   tables: Tables,

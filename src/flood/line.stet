@@ -1,4 +1,6 @@
 // One item's account. Money only moves between its parts, so none can appear or go missing.
+pub module
+
 import ./damage { Item, Remedy }
 import ./money { Amount, Usd, fraction, nearest }
 import ./policy { Coverage }

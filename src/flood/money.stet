@@ -1,4 +1,5 @@
 // The exact numbers that a settlement is made of.
+pub module
 
 pub type Usd = Decimal(2)
 pub type Amount = Usd where it >= 0, "can't be negative"

@@ -1,4 +1,6 @@
 // What a homeowner has bought.
+pub module
+
 import json { Json }
 import ./money { Amount }
 
@@ -15,7 +17,7 @@ pub data Policy is Json {
   contents: Terms,
 }
 
-pub fn read_policy(source: [u8]) -> Policy { json.decode_strict<Policy>(source) }
+pub fn read_policy(source: [u8]) -> Policy fails json.Error { json.decode_strict<Policy>(source) }
 
 pub fn Policy.terms(self, coverage: Coverage) -> Terms {
   match coverage {

@@ -1,4 +1,6 @@
 // Settles a claim. This is where a user of the library starts.
+pub module
+
 part guarantees, laws, lemmas
 
 import ./damage { Item }
@@ -10,7 +12,7 @@ import ./line { Line, Reason, Stage }
 import ./money { Amount, Usd, nearest }
 import ./nesting { capping_first_limit, fitting_loses_nothing, more_leaves_more }
 import ./policy { Coverage, Policy, Terms }
-import ./tables { Category, Limit, Tables, is_innermost_first }
+import ./tables { Category, Flaw, Limit, Tables, is_innermost_first }
 import ./worth {
   after_basement, after_wear, insurance_needed, lowest_estimate, worth, worth_never_falls,
 }
@@ -33,8 +35,8 @@ Refusal is Shown {
 }
 
 // Takes each item through wear, the basement rule and underinsurance. Then applies the category
-// limits, and each coverage's deductible and limit. Fails with a Refusal, or with the tables' Flaw.
-pub fn settle(items: [Item], policy: Policy, tables: Tables) -> Settlement {
+// limits, and each coverage's deductible and limit.
+pub fn settle(items: [Item], policy: Policy, tables: Tables) -> Settlement fails Refusal | Flaw {
   claim never panics
   claim succeeds == can_be_settled(items, tables)
   claim if succeeds { accounts_for(result.lines, items, tables) }

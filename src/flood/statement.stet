@@ -1,4 +1,6 @@
 // A settlement, laid out for people to read.
+pub module
+
 import unicode
 import ./line { Line, Reason }
 import ./money { Usd }

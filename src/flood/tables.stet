@@ -1,4 +1,6 @@
 // The pool's tables, which are the same for every policy.
+pub module
+
 import json { Json }
 import ./damage { Years }
 import ./money { Amount, Percent, fraction }
@@ -43,7 +45,7 @@ Flaw is Shown {
 }
 
 // An unknown field is refused, since a misspelled rule would otherwise be ignored.
-pub fn read_tables(source: [u8]) -> Tables {
+pub fn read_tables(source: [u8]) -> Tables fails json.Error | Flaw {
   tables = json.decode_strict<Tables>(source)
   tables.check_limits()
   tables
@@ -51,7 +53,7 @@ pub fn read_tables(source: [u8]) -> Tables {
 
 // Limits have to nest, in each other and in one coverage. If they only overlapped, the payment
 // would depend on which was applied first.
-pub fn Tables.check_limits(self) {
+pub fn Tables.check_limits(self) fails Flaw {
   claim succeeds == @has_sound_limits()
 
   for at, limit in @limits {
