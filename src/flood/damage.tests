@@ -68,6 +68,11 @@ test "columns may be in any order, and others are ignored" {
   expect read_items(text) == [door(40, 100)]
 }
 
+test "ignored columns may have the same name" {
+  text = header.trim() + ",photo,photo\nDoor,doors,ground_floor,2.5,40,100,no,1.jpg,2.jpg\n"
+  expect read_items(text) == [door(40, 100)]
+}
+
 test "an item isn't taken to be finished, or unfinished, without a plain answer" {
   answer = each("", "partly")
   expect read_items(header + "Door,doors,ground_floor,1,5,9,{answer}\n") fails csv.RecordError {
