@@ -1,4 +1,5 @@
 import csv
+import random
 
 const header = "description,category,location,age_years,repair_cost,replacement_cost,finished\n"
 
@@ -71,6 +72,40 @@ test "columns may be in any order, and others are ignored" {
 test "ignored columns may have the same name" {
   text = header.trim() + ",photo,photo\nDoor,doors,ground_floor,2.5,40,100,no,1.jpg,2.jpg\n"
   expect read_items(text) == [door(40, 100)]
+}
+
+type Column { name: Text, cell: Text }
+
+fn door_columns() -> List<Column> {
+  cells = "Door,doors,ground_floor,2.5,40,100,no".split(',').list()
+  names = header.trim().split(',').list()
+  List.filled_by(names.size, at => Column { name: names[at], cell: cells[at] })
+}
+
+fn sheet(columns: [Column]) -> Text {
+  var writer = csv.Writer.for_programs(',')
+  writer.write_row(columns.map(column => column.name))
+  writer.write_row(columns.map(column => column.cell))
+  writer.take_text()
+}
+
+// Each other column is added twice, since drawn names would seldom be alike.
+test "no other columns change what's read" (others: List<Column>, seed: u64) {
+  var columns = door_columns(), rng = random.new(seed)
+  for other in others {
+    if door_columns().any(needed => needed.name == other.name.trim()) { continue }
+    columns.extend([other, other])
+  }
+
+  rng.shuffle(edit columns)
+  expect read_items(sheet(columns)) == [door(40, 100)]
+}
+
+test "one of the seven columns is refused if it's there twice, since either could be meant" {
+  var columns = door_columns()
+  repeated = columns[each(0..7)]
+  columns.insert(each(0, 7), Column { ..repeated, name: each("", " ") + repeated.name })
+  expect refusal(sheet(columns)) != "accepted"
 }
 
 test "an item isn't taken to be finished, or unfinished, without a plain answer" {
