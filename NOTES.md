@@ -27,4 +27,4 @@ SPEC.md is a brief, so these are decided here until the owner says otherwise.
 - A policy without one of the coverages gives it a limit of 0.
 - The tables are refused if two limits overlap without nesting, if a limit has both building and contents categories, or if it lists a category that doesn't exist.
 - One bad item refuses the whole claim, and so does a total cost above $92,233,720,368,547,758.07.
-- An unknown JSON field is refused. The CSV needs all seven columns, in any order, and its other columns are ignored.
+- An unknown JSON field is refused. The CSV needs each of the seven columns once, in any order. Its other columns are ignored, even if they share a name.

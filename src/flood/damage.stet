@@ -2,6 +2,7 @@
 pub module
 
 import csv
+import system
 import ./money { Amount }
 
 pub type Years = Decimal(2) where it >= 0, "can't be negative"
@@ -24,7 +25,25 @@ pub Item is csv.Csv { is_finished as "finished" }
 
 // Reads CSV that has a header row, and a column for each of an item's fields.
 pub fn read_items(text: Str) -> List<Item> fails csv.ParseError | csv.RecordError {
-  csv.decode<Item>(text, ',', csv.RecordOptions { trim_cells: true })
+  check_header(text)
+  options = csv.Options {
+    header_rules: csv.HeaderRules { duplicate_names: :first },
+    max_row_bytes: system.no_limit,
+  }
+
+  csv.decode_with<Item>(text, options, records: csv.RecordOptions { trim_cells: true })
+}
+
+// Ignored columns may share a name. One that's read may not, since either of the two could be
+// meant.
+fn check_header(text: Str) {
+  var header = csv.reader(text, ',')
+  _ = header.next()
+  for name in csv.column_names<Item>() {
+    if header.row.count(heading => heading.trim() == name) > 1 {
+      fail csv.ParseError { line: header.line, kind: :duplicate_column }
+    }
+  }
 }
 
 pub fn Item.remedy(self) -> Remedy {

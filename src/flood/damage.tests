@@ -105,7 +105,7 @@ test "one of the seven columns is refused if it's there twice, since either coul
   var columns = door_columns()
   repeated = columns[each(0..7)]
   columns.insert(each(0, 7), Column { ..repeated, name: each("", " ") + repeated.name })
-  expect refusal(sheet(columns)) != "accepted"
+  expect refusal(sheet(columns)) == "two columns have the same name, on line 1"
 }
 
 test "an item isn't taken to be finished, or unfinished, without a plain answer" {
