@@ -7,6 +7,10 @@ SPEC.md is a brief, so these are decided here until the owner says otherwise.
 - **Does a deductible come before or after the limits?** Taken as after the category limits and before the policy's limit. So a large enough loss is paid the policy's whole limit, but a claim for one category alone is paid at most that category's limit less the deductible.
 - **Is wear subtracted from a repair, as from a replacement?** Taken as yes.
 - **What is held until repairs are finished?** Taken as the wear, where the policy covers replacement cost. Where it covers actual cash value, wear is disallowed and nothing is held.
+- **Is an item's held amount a promise for that item?** Taken as no. With two $1,000 items that are 80% worn and a $1,200 deductible, each shows $400 held. Finishing one releases nothing, and finishing both releases $800. A promise for each item would need its share of the deductible fixed from the start, which changes what's payable now.
+- **May a policy's building limit be above the most that the pool sells?** Taken as yes, so a mistyped limit is honored: with a maximum of $250,000 and a limit of $900,000, an $800,000 loss is paid $798,500. It could be refused or capped instead.
+- **Is a repair cost of 0 a free repair?** Taken as yes. An adjuster who writes 0 for "can't be repaired" gets a repair for $0, whatever the replacement costs, and no warning. It could be refused instead.
+- **May a cell of the CSV have several lines?** Taken as yes, as in any CSV. So two `"` typed by hand as ditto marks in one column join their rows, and an item is lost with no warning. A spreadsheet saves them safely. Refusing such cells would stop that, but would refuse real notes too.
 
 ## Rules that must always hold
 1. Every cent that I claim for an item is paid, held back or disallowed, and none of those is negative.
@@ -14,7 +18,7 @@ SPEC.md is a brief, so these are decided here until the owner says otherwise.
 3. My item is repaired whenever that's possible and costs no more than replacing it.
 4. Each deductible is taken once, and only from its own coverage.
 5. Nothing is paid or held for a basement item that the pool excludes.
-6. When my repairs are finished, I get exactly what was held back.
+6. When all my repairs are finished, I get exactly what was held back.
 7. Wear, the basement rule, underinsurance and the limits take no more from me than they have to.
 8. Once its files are read, my claim is settled unless the tables are unsound, an item's category is unknown or the total is too large to count.
 
@@ -24,7 +28,7 @@ SPEC.md is a brief, so these are decided here until the owner says otherwise.
 - Two limits on the same categories are applied in the order that the tables list them.
 - Rule 6 is about each coverage's total. Finishing one item can shift the items' shares of a deductible or a limit, but never lowers the total that's payable now.
 - Wear, the required insurance and each item's underinsurance are rounded to the nearest cent, with half a cent rounding up.
-- A policy without one of the coverages gives it a limit of 0.
+- A policy has to list both coverages. For one that wasn't bought, write a limit of 0.
 - The tables are refused if two limits overlap without nesting, if a limit has both building and contents categories, or if it lists a category that doesn't exist.
 - One bad item refuses the whole claim, and so does a total cost above $92,233,720,368,547,758.07.
 - An unknown JSON field is refused. The CSV needs each of the seven columns once, in any order. Its other columns are ignored, even if they share a name.

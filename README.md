@@ -26,7 +26,7 @@ That prints:
     Payable now: 10,500.00
     Held until repairs are finished: 4,500.00
 
-It exits with 1 if it refuses what a file says, and with 2 for a wrong command line or a file that can't be read.
+It exits with 1 if it refuses what a file says, with 2 for a wrong command line or a file that can't be read, and with 3 if the statement can't be written in full.
 
 ## How a claim is settled
 
@@ -41,7 +41,7 @@ When repairs are done, mark those items finished and settle again. "Payable now"
 
 ## The three files
 
-example/ has one of each. Amounts are dollars. They, ages and percentages may have two decimal places.
+example/ has one of each. They have to be in UTF-8. Amounts are dollars, with no $ or commas. Amounts, ages and percentages may have two decimal places.
 
 | File | Field | Meaning |
 |-|-|-|
@@ -53,7 +53,7 @@ example/ has one of each. Amounts are dollars. They, ages and percentages may ha
 | | `building`, `contents` | Each has a `limit`, a `deductible` and a `basis` (`replacement_cost` or `actual_cash_value`) |
 | Items (CSV) | `description`, `category`, `age_years` | The category has to be in the tables |
 | | `location` | `basement`, `ground_floor` or `upper_floor` |
-| | `repair_cost`, `replacement_cost` | Leave one empty if that can't be done |
+| | `repair_cost`, `replacement_cost` | Leave one empty if that can't be done, since 0 means that it's free |
 | | `finished` | `yes` once the repair or replacement is done, and otherwise `no` |
 
 ## Using the library
@@ -101,11 +101,11 @@ Proved, for each coverage of a settlement:
 - What's paid and held together is exactly what the items are worth within the category limits, less the deductible, up to the policy's limit. What's paid now is exactly the same, with unfinished items at cash value.
 - No other way of sharing the category limits among the items would pay more, now or in the end.
 - The totals add up the lines, for one coverage or for both. So the whole claim's totals, paid and held, are exactly the two coverages' amounts together.
-- Finishing some repairs never lowers what's payable now, and doesn't change what's paid and held together. Finishing them all pays exactly what was held. That's true of the totals, and not of each item, whose share of a deductible or a limit can shift.
+- Finishing some repairs never lowers what's payable now, and doesn't change what's paid and held together. Finishing them all pays exactly what was held. That's true of the totals, and not of each item, whose share of a deductible or a limit can shift. So finishing one item may release less than was held for it, or nothing.
 
 Only tested, by examples and against a plain model of each item's account:
 - Each item's own share of a limit or a deductible, who gets the odd cents, the limit's name on a cut, and the order of the cuts. The generated claims have any tree of limits over up to four categories in each coverage, and up to twelve items.
 
-Only tested, mostly by examples: which reason a refusal gives, reading the three files, the printed statement and the exit codes.
+Only tested, mostly by examples: which reason a refusal gives, reading the three files, the printed statement, the exit codes and using the library from another project.
 
 Checked at run time: that `totals` doesn't overflow, and that a record that you build yourself has no negative amount, no percentage above 100 and no item without a cost.

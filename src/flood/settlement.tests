@@ -149,6 +149,19 @@ test "a deductible only reaches what's held once nothing is left to pay now" {
   expect outcome([sofa], contents_terms(deductible: 800)) == ["0.00 + 200.00, deductible 800.00"]
 }
 
+// NOTES.md puts this to the owner.
+test "finishing one item releases nothing while the deductible is unmet" {
+  sofa = lost("furniture", 1000, 8)
+  done = Item { ..sofa, is_finished: true }
+  policy = contents_terms(deductible: 1200)
+  expect outcome([sofa, sofa], policy)
+    == ["0.00 + 400.00, deductible 600.00", "0.00 + 400.00, deductible 600.00"]
+  expect outcome([done, sofa], policy)
+    == ["0.00 + 0.00, deductible 1000.00", "0.00 + 800.00, deductible 200.00"]
+  expect outcome([done, done], policy)
+    == ["400.00 + 0.00, deductible 600.00", "400.00 + 0.00, deductible 600.00"]
+}
+
 test "a deductible's odd cent goes to the earlier item" {
   chair = lost("furniture", 50)
   expect outcome([chair, chair, chair], contents_terms(deductible: 100)) == [
