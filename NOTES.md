@@ -2,12 +2,6 @@
 
 ## Open questions
 SPEC.md is a brief, so these are decided here until the owner says otherwise.
-- **Does an underinsured building reduce the contents claim too?** Taken as no. Contents have their own limit and deductible, so only building items are reduced.
-- **What is an item's "amount claimed"?** Taken as the cost of the remedy that's chosen, so the repair cost if it's repaired. An item's share of a deductible counts as disallowed.
-- **Does a deductible come before or after the limits?** Taken as after the category limits and before the policy's limit. So a large enough loss is paid the policy's whole limit, but a claim for one category alone is paid at most that category's limit less the deductible.
-- **Is wear subtracted from a repair, as from a replacement?** Taken as yes.
-- **What is held until repairs are finished?** Taken as the wear, where the policy covers replacement cost. Where it covers actual cash value, wear is disallowed and nothing is held.
-- **Is an item's held amount a promise for that item?** Taken as no. With two $1,000 items that are 80% worn and a $1,200 deductible, each shows $400 held. Finishing one releases nothing, and finishing both releases $800. A promise for each item would need its share of the deductible fixed from the start, which changes what's payable now.
 - **May a policy's building limit be above the most that the pool sells?** Taken as yes, so a mistyped limit is honored: with a maximum of $250,000 and a limit of $900,000, an $800,000 loss is paid $798,500. It could be refused or capped instead.
 - **Is a repair cost of 0 a free repair?** Taken as yes. An adjuster who writes 0 for "can't be repaired" gets a repair for $0, whatever the replacement costs, and no warning. It could be refused instead.
 - **May a cell of the CSV have several lines?** Taken as yes, as in any CSV. So two `"` typed by hand as ditto marks in one column join their rows, and an item is lost with no warning. A spreadsheet saves them safely. Refusing such cells would stop that, but would refuse real notes too.
@@ -23,10 +17,14 @@ SPEC.md is a brief, so these are decided here until the owner says otherwise.
 8. Once its files are read, my claim is settled unless the tables are unsound, an item's category is unknown or the total is too large to count.
 
 ## Other rules
+- Underinsurance reduces building items only.
+- An item's amount claimed is the cost of the remedy that's chosen. Its share of a deductible counts as disallowed.
+- A deductible comes after the category limits and before the policy's limit. So a large enough loss is paid the policy's whole limit, but a claim for one category alone is paid at most that category's limit less the deductible.
+- Repairs wear as replacements do, and what's held is the wear. Where the policy covers actual cash value, wear is disallowed and nothing is held.
 - A limit comes out of what's held first, and a deductible out of what's paid now first. So a coverage's payment now is what it would be if unfinished items were insured at cash value.
 - Items share a limit's cut or a deductible in proportion to the amounts that it comes out of. Odd cents go to the largest remainders, and then to the earlier item.
 - Two limits on the same categories are applied in the order that the tables list them.
-- Rule 6 is about each coverage's total. Finishing one item can shift the items' shares of a deductible or a limit, but never lowers the total that's payable now.
+- What's held is a promise for each coverage's total, as in rule 6, and not for each item. Finishing one item can shift the items' shares of a deductible or a limit, so it may release nothing, but it never lowers the total that's payable now.
 - Wear, the required insurance and each item's underinsurance are rounded to the nearest cent, with half a cent rounding up.
 - A policy has to list both coverages. For one that wasn't bought, write a limit of 0.
 - The tables are refused if two limits overlap without nesting, if a limit has both building and contents categories, or if it lists a category that doesn't exist.

@@ -149,7 +149,7 @@ test "a deductible only reaches what's held once nothing is left to pay now" {
   expect outcome([sofa], contents_terms(deductible: 800)) == ["0.00 + 200.00, deductible 800.00"]
 }
 
-// NOTES.md puts this to the owner.
+// What's held is a promise for the coverage's total, and not for each item.
 test "finishing one item releases nothing while the deductible is unmet" {
   sofa = lost("furniture", 1000, 8)
   done = Item { ..sofa, is_finished: true }
