@@ -76,3 +76,42 @@ test "a description can't forge a line of the statement" with scenarios {
     expect settle_files().stdout.lines().count(line => line.starts_with("Payable now")) == 1
   })
 }
+
+const header = "description,category,location,age_years,repair_cost,replacement_cost,finished"
+
+// The example's policy on a house that's worth 1,000,000, with one loss of 800,000.
+fn write_house_claim(building_limit: Str) {
+  write_file("policy", policy_json.replace("250000", "1000000").replace("150000", building_limit))
+  write_file("items", "{header}\nHouse,cleanup,ground_floor,0,800000,,yes\n")
+}
+
+fn above_maximum(limit: Str) -> CommandResult {
+  refused(
+    "policy: the building limit of {limit} is above 250,000.00, which is the most that the pool sells"
+  )
+}
+
+fn pays_now(amount: Str) -> Bool {
+  result = settle_files()
+  result.exit_code == 0 and result.stdout.lines().has("Payable now: {amount}")
+}
+
+test "a building limit above the pool's maximum is refused, even with no items" with scenarios {
+  with_example(() => {
+    write_house_claim("900000")
+    expect settle_files() == above_maximum("900,000.00")
+    write_house_claim("250000.01")
+    write_file("items", "{header}\n")
+    expect settle_files() == above_maximum("250,000.01")
+  })
+}
+
+test "a building limit may be the maximum, or anything if there's no maximum" with scenarios {
+  with_example(() => {
+    write_house_claim("250000")
+    expect pays_now("250,000.00")
+    write_house_claim("900000")
+    write_file("tables", tables_json.replace(`"max_building_limit": 250000,`, ""))
+    expect pays_now("798,500.00")
+  })
+}
