@@ -45,6 +45,11 @@ pub fn settle(items: [Item], policy: Policy, tables: Tables) -> Settlement fails
     every limit in tables.limits { allowed_under(result.lines, limit) <= limit.amount.units }
   }
 
+  // Whatever the policy says, a building never gets more than the most that the pool sells.
+  claim if succeeds and tables.max_building_limit is some(most) {
+    total_paid(result.lines, :building) + total_held(result.lines, :building) <= most.units
+  }
+
   claim if succeeds { follows_terms(result.lines, :building, policy.building) }
   claim if succeeds { follows_terms(result.lines, :contents, policy.contents) }
   claim if succeeds {
