@@ -2,7 +2,6 @@
 
 ## Open questions
 SPEC.md is a brief, so these are decided here until the owner says otherwise.
-- **May a policy's building limit be above the most that the pool sells?** Taken as yes, so a mistyped limit is honored: with a maximum of $250,000 and a limit of $900,000, an $800,000 loss is paid $798,500. It could be refused or capped instead.
 - **Is a repair cost of 0 a free repair?** Taken as yes. An adjuster who writes 0 for "can't be repaired" gets a repair for $0, whatever the replacement costs, and no warning. It could be refused instead.
 - **May a cell of the CSV have several lines?** Taken as yes, as in any CSV. So two `"` typed by hand as ditto marks in one column join their rows, and an item is lost with no warning. A spreadsheet saves them safely. Refusing such cells would stop that, but would refuse real notes too.
 
@@ -14,7 +13,8 @@ SPEC.md is a brief, so these are decided here until the owner says otherwise.
 5. Nothing is paid or held for a basement item that the pool excludes.
 6. When all my repairs are finished, I get exactly what was held back.
 7. Wear, the basement rule, underinsurance and the limits take no more from me than they have to.
-8. Once its files are read, my claim is settled unless the tables are unsound, an item's category is unknown or the total is too large to count.
+8. Once its files are read, my claim is settled unless the tables are unsound, my building limit is above the most that the pool sells, an item's category is unknown or the total is too large to count.
+9. What's paid and held for my building is never more than the most that the pool sells.
 
 ## Other rules
 - Underinsurance reduces building items only.

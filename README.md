@@ -46,7 +46,7 @@ example/ has one of each. They have to be in UTF-8. Amounts are dollars, with no
 | File | Field | Meaning |
 |-|-|-|
 | Tables (JSON) | `insurance_to_value_percent` | How much of a building's value has to be insured |
-| | `max_building_limit` | Optional. The most building insurance that the pool sells |
+| | `max_building_limit` | Optional. The most building insurance that the pool sells. A policy whose building limit is above it is refused. The contents limit isn't compared with it |
 | | `categories` | By name, each with a `coverage` (`building` or `contents`), `wear_percent_per_year`, `max_wear_percent` and `in_basement` (`"covered"`, `{"up_to": 500}` for each item, or `"excluded"`) |
 | | `limits` | Optional. Each has a `name`, an `amount` and the `categories` that share it. To nest one in another, list all of its categories in the other too |
 | Policy (JSON) | `building_value` | What it would cost to rebuild |
@@ -84,7 +84,7 @@ pub fn summary(items_csv: Str, policy_json: Str, tables_json: Str) -> Text {
 The proofs start at the `Item`, `Policy` and `Tables` records, and stop at the numbers that `settle` and `totals` return. The claims are on those two functions and on `Line`, and in src/flood/laws.stet. The amounts that they compare with are defined in worth.stet and entitlement.stet.
 
 Proved, for every call of `settle`:
-- It refuses a claim only if the tables' limits are unsound, an item's category isn't in the tables, or the total cost is too large to count, and it always refuses those. Limits are unsound if they overlap without nesting, mix the coverages or list an unknown category.
+- It refuses a claim only if the tables' limits are unsound, the building's limit is above the most that the pool sells, an item's category isn't in the tables, or the total cost is too large to count, and it always refuses those. Limits are unsound if they overlap without nesting, mix the coverages or list an unknown category.
 - It never panics, unless memory runs out. So none of its arithmetic overflows, and no cut is more than an item has left.
 
 Proved, for each item of a settlement:
@@ -96,7 +96,7 @@ Proved, for each item of a settlement:
 - Nothing is held for it if it's finished.
 
 Proved, for each coverage of a settlement:
-- What's paid and held together is within every category limit, however they nest, and within the coverage's limit.
+- What's paid and held together is within every category limit, however they nest, and within the coverage's limit. For the building, it's never more than the most that the pool sells.
 - The items' shares of the deductible add up to exactly one deductible, or to the whole remaining loss if that's smaller.
 - What's paid and held together is exactly what the items are worth within the category limits, less the deductible, up to the policy's limit. What's paid now is exactly the same, with unfinished items at cash value.
 - No other way of sharing the category limits among the items would pay more, now or in the end.

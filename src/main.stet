@@ -6,9 +6,9 @@ import io
 import system
 import ./flood/damage { read_items }
 import ./flood/policy { read_policy }
-import ./flood/settlement { settle }
+import ./flood/settlement { Refusal, settle }
 import ./flood/statement { statement }
-import ./flood/tables { read_tables }
+import ./flood/tables { Flaw, read_tables }
 
 // Settles a flood claim, and shows what's payable now and what's held until repairs are finished.
 data Options {
@@ -31,7 +31,13 @@ fn run(options: Options) -> Text {
   policy = load(options.policy, text => read_policy(text))
   items = load(options.items, read_items)
   settlement = settle(items, policy, tables) catch e {
-    fail BadInput { file: options.items.text(), problem: "{e}" }
+    at_fault = match e {
+      Flaw(_) => options.tables
+      Refusal(:building_limit_too_high(_, _)) => options.policy
+      Refusal(:unknown_category(_, _) | :too_large) => options.items
+    }
+
+    fail BadInput { file: at_fault.text(), problem: "{e}" }
   }
 
   statement(settlement)

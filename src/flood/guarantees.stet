@@ -1,10 +1,11 @@
 // The definitions that `settle`'s claims use. Amounts are in cents.
 part of settlement
 
-// The only reasons to refuse a claim are unsound limits, an unknown category and a total that's too
-// large to count.
-pub spec fn can_be_settled(items: [Item], tables: Tables) -> Bool {
+// The only reasons to refuse a claim are unsound limits, a building limit above the most that the
+// pool sells, an unknown category and a total that's too large to count.
+pub spec fn can_be_settled(items: [Item], policy: Policy, tables: Tables) -> Bool {
   tables.has_sound_limits()
+    and policy.building.limit <= (tables.max_building_limit else policy.building.limit)
     and is_countable(items)
     and every item in items { tables.categories.has(item.category) }
 }

@@ -16,11 +16,16 @@ type Drawing { rng: random.Rng, most: Int }
 
 fn drawn_case(seed: u64, most: Int) -> Case {
   var drawing = Drawing { rng: random.new(seed), most }
-  tables = drawing.tables()
+  var tables = drawing.tables()
   policy = Policy {
     building_value: drawing.amount(6),
     building: drawing.terms(),
     contents: drawing.terms(),
+  }
+
+  // A building limit above the maximum is refused, as model.tests checks, and has no accounts.
+  if tables.max_building_limit is some(maximum) and maximum < policy.building.limit {
+    tables.max_building_limit = policy.building.limit
   }
 
   var items = List<Item>()

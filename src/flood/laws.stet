@@ -36,7 +36,7 @@ pub proof fn finishing_pays_what_was_held(
   coverage: Coverage?,
 ) {
   require has_progressed(earlier, later)
-  claim can_be_settled(later, tables) == can_be_settled(earlier, tables)
+  claim can_be_settled(later, policy, tables) == can_be_settled(earlier, policy, tables)
   claim if settle(earlier, policy, tables) returns first
       and settle(later, policy, tables) returns second
       and first.totals(coverage) returns before

@@ -3,7 +3,7 @@
 import ./damage { Item, Location, Years }
 import ./money { Amount, Percent, Usd }
 import ./policy { Basis, Coverage, Policy, Terms }
-import ./settlement { Settlement, settle }
+import ./settlement { Refusal, Settlement, settle }
 import ./tables { BasementRule, Category, Limit, Tables }
 
 type Cents = Int where 0 <= it <= 3000
@@ -103,6 +103,12 @@ fn World.settled(self, losses: [Loss]) -> Settlement {
   settle(items, policy, @tables())
 }
 
+// A building limit above the pool's maximum is refused. Raising the maximum to meet it gives every
+// drawn world some amounts to compare.
+fn World.with_limit_on_sale(self) -> World {
+  World { ..self, most_sold: @most_sold.map(most => max(most, @building.limit)) }
+}
+
 fn rounded(numerator: Int, denominator: Int) -> Int {
   (2 * numerator + denominator) / (2 * denominator)
 }
@@ -151,10 +157,22 @@ fn all_finished(losses: [Loss]) -> List<Loss> {
   losses.map(loss => Loss { ..loss, is_finished: true })
 }
 
-test "what's paid and held under each coverage matches the model" (
+test "a claim is refused just if its building limit is above the pool's maximum" (
   world: World,
   losses: List<Loss>,
 ) {
+  if world.most_sold is some(most) and world.building.limit > most {
+    expect world.settled(losses) fails Refusal.building_limit_too_high(_, _)
+  } else {
+    expect world.settled(losses).lines.size == losses.size
+  }
+}
+
+test "what's paid and held under each coverage matches the model" (
+  drawn: World,
+  losses: List<Loss>,
+) {
+  world = drawn.with_limit_on_sale()
   settlement = world.settled(losses)
   for coverage in Coverage.all {
     totals = settlement.totals(coverage)
@@ -166,9 +184,10 @@ test "what's paid and held under each coverage matches the model" (
 }
 
 test "each finished repair moves money from held to paid, until none is held" (
-  world: World,
+  drawn: World,
   losses: List<Loss>,
 ) {
+  world = drawn.with_limit_on_sale()
   coverage = each(Coverage.all)
   var progress = copy losses, before = world.settled(losses).totals(coverage)
   for at in 0..progress.size {
@@ -182,7 +201,8 @@ test "each finished repair moves money from held to paid, until none is held" (
   expect before.held == 0
 }
 
-test "the order of the items doesn't change the totals" (world: World, losses: List<Loss>) {
+test "the order of the items doesn't change the totals" (drawn: World, losses: List<Loss>) {
+  world = drawn.with_limit_on_sale()
   coverage = each(Coverage.all)
   expect world.settled(losses.reversed()).totals(coverage) == world.settled(losses).totals(coverage)
 }

@@ -22,7 +22,10 @@ pub data Settlement { lines: List<Line> }
 pub data Totals { claimed: Usd, paid: Usd, held: Usd, disallowed: Usd }
 
 // Why a claim can't be settled. Items are numbered from 1.
-pub type Refusal = unknown_category(item_number: Int, category: Text) | too_large
+pub type Refusal =
+  | unknown_category(item_number: Int, category: Text)
+  | too_large
+  | building_limit_too_high(limit: Amount, maximum: Amount)
 
 Refusal is Shown {
   fn text(self) -> Text {
@@ -30,6 +33,9 @@ Refusal is Shown {
       :unknown_category(number, category) =>
         "item {number} has the category \"{category}\", which isn't in the tables"
       :too_large => "the items' costs add up to more than can be counted"
+      :building_limit_too_high(limit, maximum) =>
+        "the building limit of {limit.text().with_commas()} is above "
+          + "{maximum.text().with_commas()}, which is the most that the pool sells"
     }
   }
 }
@@ -38,7 +44,7 @@ Refusal is Shown {
 // limits, and each coverage's deductible and limit.
 pub fn settle(items: [Item], policy: Policy, tables: Tables) -> Settlement fails Refusal | Flaw {
   claim never panics
-  claim succeeds == can_be_settled(items, tables)
+  claim succeeds == can_be_settled(items, policy, tables)
   claim if succeeds { accounts_for(result.lines, items, tables) }
   claim if succeeds { are_assessed(result.lines, policy, tables) }
   claim if succeeds {
@@ -59,6 +65,7 @@ pub fn settle(items: [Item], policy: Policy, tables: Tables) -> Settlement fails
   }
 
   tables.check_limits()
+  check_building_limit(policy, tables)
   check_total(items)
   var lines = assess_all(items, policy, tables)
   prove lines.sum(line => line.allowed_cents()) <= items.sum(item => lowest_estimate(item))
@@ -67,6 +74,12 @@ pub fn settle(items: [Item], policy: Policy, tables: Tables) -> Settlement fails
   apply_terms(edit lines, :contents, policy.contents)
 
   Settlement { lines }
+}
+
+fn check_building_limit(policy: Policy, tables: Tables) {
+  if tables.max_building_limit is some(maximum) and policy.building.limit > maximum {
+    fail Refusal.building_limit_too_high(policy.building.limit, maximum)
+  }
 }
 
 // Every later sum is a part of this one, so none of them can overflow.

@@ -115,6 +115,20 @@ test "nobody is underinsured who bought the most that the pool sells" {
   expect outcome([wall], building_limit(40_000), tables) == ["800.00 + 0.00, underinsurance 200.00"]
 }
 
+test "a building limit above the most that the pool sells is refused, whatever the items are" {
+  tables = Tables { ..pool(), max_building_limit: 50_000 }
+  items: List<Item> = each([], [lost("walls", 1)], [lost("furniture", 1)])
+  expect outcome(items, building_limit(50_000.01), tables) fails Refusal.building_limit_too_high(
+    50_000.01,
+    50_000,
+  )
+}
+
+test "the contents limit isn't compared with the building's maximum" {
+  tables = Tables { ..pool(), max_building_limit: 50_000 }
+  expect outcome([lost("furniture", 60_000)], building_limit(50_000), tables) == ["60000.00 + 0.00"]
+}
+
 test "underinsurance rounds the final amount once" {
   // Half of each 0.05, rounded by itself, would add up to 0.06.
   expect outcome([lost("walls", 0.10, 5)], building_limit(40_000))
