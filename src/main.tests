@@ -115,3 +115,39 @@ test "a building limit may be the maximum, or anything if there's no maximum" wi
     expect pays_now("798,500.00")
   })
 }
+
+fn write_items(rows: [Str], more_columns: Str = "") {
+  write_file("items", "{header}{more_columns}\n{rows.join("\n")}\n")
+}
+
+test "a cost of zero beside a real cost is refused" with scenarios {
+  row = each(
+    "Sofa,furniture,ground_floor,0,0,4000,no",
+    "Pumping out,cleanup,basement,0,4000,0.00,yes",
+  )
+  with_example(() => {
+    write_items([row])
+    expect settle_files() == refused(
+      "items: one cost is zero and the other isn't, so leave a cost empty if that can't be done, "
+        + "on line 2"
+    )
+  })
+}
+
+test "a free item, and a repair for a cent, are settled" with scenarios {
+  with_example(() => {
+    write_items([
+      "Sofa,furniture,ground_floor,0,0,,no",
+      "Chair,furniture,ground_floor,0,0,0.00,no",
+      "Bed,furniture,ground_floor,0,0.01,4000,no",
+    ])
+    lines = settle_files().stdout.lines().map(line => line.words().list().join(" "))
+    expect lines[1..4] == [
+      "1 Sofa repair 0.00 0.00 0.00 0.00",
+      "2 Chair repair 0.00 0.00 0.00 0.00",
+      "3 Bed repair 0.01 0.00 0.00 0.01 deductible 0.01",
+    ]
+    expect lines.has("Total 0.01 0.00 0.00 0.01")
+    expect pays_now("0.00")
+  })
+}
