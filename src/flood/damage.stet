@@ -25,6 +25,13 @@ pub Item is csv.Csv { is_finished as "finished" }
 
 // Reads CSV that has a header row, and a column for each of an item's fields.
 pub fn read_items(text: Str) -> List<Item> fails csv.ParseError | csv.RecordError {
+  // A row that has a cost above zero is never claimed at zero.
+  claim if succeeds {
+    every item in result {
+      if (item.repair_cost else 0) > 0 or (item.replacement_cost else 0) > 0 { item.cost() > 0 }
+    }
+  }
+
   check_header(text)
   options = csv.Options {
     header_rules: csv.HeaderRules { duplicate_names: :first },

@@ -53,6 +53,28 @@ test "a bad row is refused, with its line and column" {
     == "location: must be one of the allowed values (basement, ground_floor, upper_floor), on line 2"
 }
 
+const zeros: List<Text> = ["0", "0.0", "0.00", "00", "+0", "-0", "-0.00", " 0 ", `"0"`]
+
+fn door_costing(repair: Str, replacement: Str) -> Text {
+  header + "Door,doors,ground_floor,2.5,{repair},{replacement},no\n"
+}
+
+test "a zero is refused beside any real cost, however it's written" (cost: Amount) {
+  if cost == 0 { return }
+  zero = each(zeros)
+  for text in [door_costing(zero, "{cost}"), door_costing("{cost}", zero)] {
+    expect refusal(text)
+      == "one cost is zero and the other isn't, so leave a cost empty if that can't be done, on line 2"
+  }
+}
+
+test "a zero beside an empty cell or another zero is a free item" {
+  zero = each(zeros)
+  expect read_items(door_costing(zero, "")) == [door(0, none)]
+  expect read_items(door_costing(" ", zero)) == [door(none, 0)]
+  expect read_items(door_costing(zero, each(zeros))) == [door(0, 0)]
+}
+
 test "a misspelled column isn't taken to mean that nothing can be repaired" {
   expect read_items(header.replace("repair_cost", "repair")) fails csv.RecordError { .. }
 }
