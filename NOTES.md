@@ -2,7 +2,6 @@
 
 ## Open questions
 SPEC.md is a brief, so these are decided here until the owner says otherwise.
-- **Is a repair cost of 0 a free repair?** Taken as yes. An adjuster who writes 0 for "can't be repaired" gets a repair for $0, whatever the replacement costs, and no warning. It could be refused instead.
 - **May a cell of the CSV have several lines?** Taken as yes, as in any CSV. So two `"` typed by hand as ditto marks in one column join their rows, and an item is lost with no warning. A spreadsheet saves them safely. Refusing such cells would stop that, but would refuse real notes too.
 
 ## Rules that must always hold
@@ -15,6 +14,7 @@ SPEC.md is a brief, so these are decided here until the owner says otherwise.
 7. Wear, the basement rule, underinsurance and the limits take no more from me than they have to.
 8. Once its files are read, my claim is settled unless the tables are unsound, my building limit is above the most that the pool sells, an item's category is unknown or the total is too large to count.
 9. What's paid and held for my building is never more than the most that the pool sells.
+10. A row of my list that has a cost above zero is never claimed at zero.
 
 ## Other rules
 - Underinsurance reduces building items only.
@@ -28,5 +28,6 @@ SPEC.md is a brief, so these are decided here until the owner says otherwise.
 - Wear, the required insurance and each item's underinsurance are rounded to the nearest cent, with half a cent rounding up.
 - A policy has to list both coverages. For one that wasn't bought, write a limit of 0.
 - The tables are refused if two limits overlap without nesting, if a limit has both building and contents categories, or if it lists a category that doesn't exist.
+- A zero beside a real cost is only refused when a list is read. In an `Item` that a caller builds, it's a free remedy, since `none` says that it can't be done.
 - One bad item refuses the whole claim, and so does a total cost above $92,233,720,368,547,758.07.
 - An unknown JSON field is refused. The CSV needs each of the seven columns once, in any order. Its other columns are ignored, even if they share a name.

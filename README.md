@@ -53,7 +53,7 @@ example/ has one of each. They have to be in UTF-8. Amounts are dollars, with no
 | | `building`, `contents` | Each has a `limit`, a `deductible` and a `basis` (`replacement_cost` or `actual_cash_value`) |
 | Items (CSV) | `description`, `category`, `age_years` | The category has to be in the tables |
 | | `location` | `basement`, `ground_floor` or `upper_floor` |
-| | `repair_cost`, `replacement_cost` | Leave one empty if that can't be done, since 0 means that it's free |
+| | `repair_cost`, `replacement_cost` | Leave one empty if that can't be done. A zero is refused if the other cost is above zero. Beside an empty cell or another zero, it's a free item |
 | | `finished` | `yes` once the repair or replacement is done, and otherwise `no` |
 
 ## Using the library
@@ -81,7 +81,7 @@ pub fn summary(items_csv: Str, policy_json: Str, tables_json: Str) -> Text {
 
 ## What's proved, and what's tested
 
-The proofs start at the `Item`, `Policy` and `Tables` records, and stop at the numbers that `settle` and `totals` return. The claims are on those two functions and on `Line`, and in src/flood/laws.stet. The amounts that they compare with are defined in worth.stet and entitlement.stet.
+Apart from one on `read_items`, the proofs start at the `Item`, `Policy` and `Tables` records, and stop at the numbers that `settle` and `totals` return. The claims are on those two functions and on `Line`, and in src/flood/laws.stet. The amounts that they compare with are defined in worth.stet and entitlement.stet.
 
 Proved, for every call of `settle`:
 - It refuses a claim only if the tables' limits are unsound, the building's limit is above the most that the pool sells, an item's category isn't in the tables, or the total cost is too large to count, and it always refuses those. Limits are unsound if they overlap without nesting, mix the coverages or list an unknown category.
@@ -102,6 +102,9 @@ Proved, for each coverage of a settlement:
 - No other way of sharing the category limits among the items would pay more, now or in the end.
 - The totals add up the lines, for one coverage or for both. So the whole claim's totals, paid and held, are exactly the two coverages' amounts together.
 - Finishing some repairs never lowers what's payable now, and doesn't change what's paid and held together. Finishing them all pays exactly what was held. That's true of the totals, and not of each item, whose share of a deductible or a limit can shift. So finishing one item may release less than was held for it, or nothing.
+
+Proved, for each item that `read_items` returns:
+- If it has a cost above zero, it isn't claimed at zero. That's checked on every row, as it's read. That each row becomes an item, with the costs that were written, is only tested.
 
 Only tested, by examples and against a plain model of each item's account:
 - Each item's own share of a limit or a deductible, who gets the odd cents, the limit's name on a cut, and the order of the cuts. The generated claims have any tree of limits over up to four categories in each coverage, and up to twelve items.

@@ -23,6 +23,18 @@ pub data Item {
 
 pub Item is csv.Csv { is_finished as "finished" }
 
+// An item as the list may give it. A zero beside a real cost would always be chosen, though it was
+// probably written for "can't be done".
+type ListedItem = Item
+  where not it.has_zero_beside_cost(),
+    "one cost is zero and the other isn't, so leave a cost empty if that can't be done"
+
+fn Item.has_zero_beside_cost(self) -> Bool {
+  @repair_cost is some(repair)
+    and @replacement_cost is some(replacement)
+    and (repair == 0) != (replacement == 0)
+}
+
 // Reads CSV that has a header row, and a column for each of an item's fields.
 pub fn read_items(text: Str) -> List<Item> fails csv.ParseError | csv.RecordError {
   // A row that has a cost above zero is never claimed at zero.
@@ -38,7 +50,7 @@ pub fn read_items(text: Str) -> List<Item> fails csv.ParseError | csv.RecordErro
     max_row_bytes: system.no_limit,
   }
 
-  csv.decode_with<Item>(text, options, records: csv.RecordOptions { trim_cells: true })
+  csv.decode_with<ListedItem>(text, options, records: csv.RecordOptions { trim_cells: true })
 }
 
 // Ignored columns may share a name. One that's read may not, since either of the two could be
