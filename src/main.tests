@@ -151,3 +151,53 @@ test "a free item, and a repair for a cent, are settled" with scenarios {
     expect pays_now("0.00")
   })
 }
+
+fn joined_rows(line: Int) -> CommandResult {
+  refused(
+    "items: a stray quote may have joined rows, since a cell has a line break and a row's worth "
+      + "of commas, on line {line}"
+  )
+}
+
+test "ditto marks that join two rows are refused" with scenarios {
+  with_example(() => {
+    write_items(
+      [
+        "Sofa,furniture,ground_floor,0,,4000,no,Den",
+        `Bed,furniture,ground_floor,0,,1000,no,"`,
+        `Desk,furniture,ground_floor,0,,5000,no,"`,
+      ],
+      ",room",
+    )
+    expect settle_files() == joined_rows(3)
+  })
+}
+
+test "an unclosed quote and a later inch mark are refused" with scenarios {
+  with_example(() => {
+    write_items([
+      `"Oak table,furniture,ground_floor,0,,5000,no`,
+      `TV 55",appliances,ground_floor,0,,1000,no`,
+    ])
+    expect settle_files() == joined_rows(2)
+  })
+}
+
+test "a note of several lines is refused once it has as many commas as the header" with scenarios {
+  first_line = `Sofa,furniture,ground_floor,0,,4000,no,"Soaked, torn, stained, moldy.`
+  with_example(() => {
+    write_items([first_line, `See arms, back, seat, legs"`], ",notes")
+    expect pays_now("3,500.00")
+    write_items([first_line, `See arms, back, seat, legs, frame"`], ",notes")
+    expect settle_files() == joined_rows(2)
+  })
+}
+
+test "a cell of one line may have any number of commas" with scenarios {
+  with_example(() => {
+    write_items([
+      `"Pots, pans, cups, plates, bowls, forks, knives, spoons",furniture,ground_floor,0,,4000,no`,
+    ])
+    expect pays_now("3,500.00")
+  })
+}
