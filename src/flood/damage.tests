@@ -136,3 +136,60 @@ test "an item isn't taken to be finished, or unfinished, without a plain answer"
     ..,
   }
 }
+
+test "wherever two stray quotes fall among the rows, no item is lost" {
+  ending = each("\n", "\r\n")
+  heading = "room,{header.trim()},notes{ending}"
+  rows = "Hall,Door,doors,basement,1,5,9,no,wet{ending}".repeat(3)
+  for open in 0..=rows.size {
+    for close in open..=rows.size {
+      text = "{heading}{rows[..open]}\"{rows[open..close]}\"{rows[close..]}"
+      items = read_items(text) catch _ { continue }
+      expect items.size == 3
+    }
+  }
+}
+
+fn joined_rows(line: Int) -> Text {
+  "a stray quote may have joined rows, since a cell has a line break and a row's worth of commas, "
+    + "on line {line}"
+}
+
+type ColumnCount = Int where 0 <= it <= 4
+
+test "quotes that join rows, or the header, are reported where they begin, in any column" (
+  other_columns: ColumnCount,
+  seed: u64,
+) {
+  var columns = door_columns(), rng = random.new(seed)
+  columns.grow_by(other_columns, Column { name: "room", cell: "" })
+  rng.shuffle(edit columns)
+  var rows = List.filled(4, columns.map(column => column.cell))
+  rows[0] = columns.map(column => column.name)
+
+  at = rng.below(columns.size)
+  (first, last) = each((0, 1), (0, 3), (1, 2), (1, 3), (2, 3))
+  rows[first][at].insert(0, `"`)
+  rows[last][at].add(`"`)
+  expect refusal(rows.map(row => row.join(",")).join("\n")) == joined_rows(first + 1)
+}
+
+test "a cell of several lines is refused just if it has as many commas as the header" {
+  other_columns = each(0..3)
+  commas = each(0..10)
+  description = "Door" + each("\n", "\r\n", "\r") + "oak" + ", oak".repeat(commas)
+  var columns = door_columns()
+  columns[0].cell = description
+  columns.grow_by(other_columns, Column { name: "", cell: "" })
+  if commas >= 6 + other_columns {
+    expect refusal(sheet(columns)) == joined_rows(2)
+  } else {
+    expect read_items(sheet(columns)) == [Item { ..door(40, 100), description }]
+  }
+}
+
+test "a refusal's line counts blank lines, and the lines of earlier cells" {
+  before = "\n{header}\"Oak\ndoor\",doors,basement,1,5,9,no\n\n"
+  expect refusal(before + "Door,doors,basement,1,0,9,no\n").ends_with("can't be done, on line 6")
+  expect refusal(before + "\"Two\nlines\",\"doors,,,,,,\n\",basement,1,5,9,no\n") == joined_rows(6)
+}
