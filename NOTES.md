@@ -2,7 +2,10 @@
 
 ## Open questions
 SPEC.md is a brief, so these are decided here until the owner says otherwise.
-- **May a cell of the CSV have several lines?** Taken as yes, as in any CSV. So two `"` typed by hand as ditto marks in one column join their rows, and an item is lost with no warning. A spreadsheet saves them safely. Refusing such cells would stop that, but would refuse real notes too.
+- **Should stray quotes be refused when their cell has fewer commas than the header?** Taken as no, since the owner asked for one rule, and for other cells to be read as before. That rule keeps rule 11 for one pair of quotes in rows that have all their cells. An item can still be lost with no warning in these three cases. Refusing every cell of several lines would stop them, but would refuse real notes too.
+  - The first row is also short of cells. Under `…,room,notes`, a row that ends `no,"` swallows one that ends `no,",wet`.
+  - A second pair of quotes hides a comma. Under `…,room,owner,notes`, a row that ends `no,",","` swallows one that ends `no,Den,",wet`.
+  - A quote opens in the header, and closes in an earlier column of the last row. A header that ends `,"room` swallows an only row that begins `TV 55",`, and the claim is settled with no items.
 
 ## Rules that must always hold
 1. Every cent that I claim for an item is paid, held back or disallowed, and none of those is negative.
@@ -15,6 +18,7 @@ SPEC.md is a brief, so these are decided here until the owner says otherwise.
 8. Once its files are read, my claim is settled unless the tables are unsound, my building limit is above the most that the pool sells, an item's category is unknown or the total is too large to count.
 9. What's paid and held for my building is never more than the most that the pool sells.
 10. A row of my list that has a cost above zero is never claimed at zero.
+11. Two rows that a pair of stray quotes joins are never settled as one item. The open question above says where this falls short.
 
 ## Other rules
 - Underinsurance reduces building items only.
@@ -30,4 +34,5 @@ SPEC.md is a brief, so these are decided here until the owner says otherwise.
 - The tables are refused if two limits overlap without nesting, if a limit has both building and contents categories, or if it lists a category that doesn't exist.
 - A zero beside a real cost is only refused when a list is read. In an `Item` that a caller builds, it's a free remedy, since `none` says that it can't be done.
 - One bad item refuses the whole claim, and so does a total cost above $92,233,720,368,547,758.07.
+- In README.md's rule on stray quotes, a line break is an LF or a CR, even one by itself. The header's ignored and unnamed columns count towards its commas.
 - An unknown JSON field is refused. The CSV needs each of the seven columns once, in any order. Its other columns are ignored, even if they share a name.

@@ -56,6 +56,8 @@ example/ has one of each. They have to be in UTF-8. Amounts are dollars, with no
 | | `repair_cost`, `replacement_cost` | Leave one empty if that can't be done. A zero is refused if the other cost is above zero. Beside an empty cell or another zero, it's a free item |
 | | `finished` | `yes` once the repair or replacement is done, and otherwise `no` |
 
+Two stray quotes, such as ditto marks, can join two rows of the CSV into one. So a cell is refused if it has a line break and also at least as many commas as there are between the header's columns. That holds in every column, ignored ones too, and in the header. A real note of that shape has to be reworded, with fewer commas or on one line.
+
 ## Using the library
 
 The library is src/flood/, and it reads no files itself. Add it to your own project, where DIR is this one:
@@ -109,6 +111,8 @@ Proved, for each item that `read_items` returns:
 Only tested, by examples and against a plain model of each item's account:
 - Each item's own share of a limit or a deductible, who gets the odd cents, the limit's name on a cut, and the order of the cuts. The generated claims have any tree of limits over up to four categories in each coverage, and up to twelve items.
 
-Only tested, mostly by examples: which reason a refusal gives, reading the three files, the printed statement, the exit codes and using the library from another project.
+Only tested, with two stray quotes at every pair of places in three whole rows: the list is refused, or keeps all its items. NOTES.md has three cases with other slips that aren't caught.
+
+Only tested, mostly by examples: which reason a refusal gives and which file it names, reading the three files, the printed statement, the exit codes and using the library from another project.
 
 Checked at run time: that `totals` doesn't overflow, and that a record that you build yourself has no negative amount, no percentage above 100 and no item without a cost.

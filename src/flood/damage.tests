@@ -111,8 +111,15 @@ fn sheet(columns: [Column]) -> Text {
   writer.take_text()
 }
 
+fn looks_like_rows(cell: Str, column_count: Int) -> Bool {
+  cell.bytes.any(byte => byte is '\n' | '\r') and cell.split(',').count() >= column_count
+}
+
 // Each other column is added twice, since drawn names would seldom be alike.
-test "no other columns change what's read" (others: List<Column>, seed: u64) {
+test "no other columns change what's read, unless they look like joined rows" (
+  others: List<Column>,
+  seed: u64,
+) {
   var columns = door_columns(), rng = random.new(seed)
   for other in others {
     if door_columns().any(needed => needed.name == other.name.trim()) { continue }
@@ -120,7 +127,14 @@ test "no other columns change what's read" (others: List<Column>, seed: u64) {
   }
 
   rng.shuffle(edit columns)
-  expect read_items(sheet(columns)) == [door(40, 100)]
+  if columns.any(column => looks_like_rows(column.name, columns.size)) {
+    expect refusal(sheet(columns)) == joined_rows(1)
+  } else if columns.any(column => looks_like_rows(column.cell, columns.size)) {
+    header_lines = 1 + columns.sum(column => column.name.count("\n"))
+    expect refusal(sheet(columns)) == joined_rows(header_lines + 1)
+  } else {
+    expect read_items(sheet(columns)) == [door(40, 100)]
+  }
 }
 
 test "one of the seven columns is refused if it's there twice, since either could be meant" {
