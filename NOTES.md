@@ -2,10 +2,8 @@
 
 ## Open questions
 SPEC.md is a brief, so these are decided here until the owner says otherwise.
-- **Should stray quotes be refused when their cell has fewer commas than the header?** Taken as no, since the owner asked for one rule, and for other cells to be read as before. That rule keeps rule 11 for one pair of quotes in rows that have all their cells. An item can still be lost with no warning in these three cases. Refusing every cell of several lines would stop them, but would refuse real notes too.
-  - The first row is also short of cells. Under `…,room,notes`, a row that ends `no,"` swallows one that ends `no,",wet`.
-  - A second pair of quotes hides a comma. Under `…,room,owner,notes`, a row that ends `no,",","` swallows one that ends `no,Den,",wet`.
-  - A quote opens in the header, and closes in an earlier column of the last row. A header that ends `,"room` swallows an only row that begins `TV 55",`, and the claim is settled with no items.
+- **Is a repair paid if it's marked finished after the claim was closed?** Taken as yes, since each run stands alone and nothing records a closing. It pays at most what had lapsed.
+- **Do refunds count in the payments' total that may be too large?** Taken as no. That total is of the `payment` rows of both coverages, and refunds are neither added to it nor taken off.
 
 ## Rules that must always hold
 1. Every cent that I claim for an item is paid, held back or disallowed, and none of those is negative.
@@ -13,12 +11,21 @@ SPEC.md is a brief, so these are decided here until the owner says otherwise.
 3. My item is repaired whenever that's possible and costs no more than replacing it.
 4. Each deductible is taken once, and only from its own coverage.
 5. Nothing is paid or held for a basement item that the pool excludes.
-6. When all my repairs are finished, I get exactly what was held back.
+6. When all my repairs are finished, I get exactly what was held back, if my claim is open and no newly finished item cost less than was claimed. Otherwise I get at most that.
 7. Wear, the basement rule, underinsurance and the limits take no more from me than they have to.
-8. Once its files are read, my claim is settled unless the tables are unsound, my building limit is above the most that the pool sells, an item's category is unknown or the total is too large to count.
+8. Once its files are read, my claim is settled unless the tables are unsound, my building limit is above the most that the pool sells, an item's category is unknown or the total is too large to count. Reading refuses a bad `spent` or bad payments only for the causes in README.md.
 9. What's paid and held for my building is never more than the most that the pool sells.
 10. A row of my list that has a cost above zero is never claimed at zero.
-11. Two rows that a pair of stray quotes joins are never settled as one item. The open question above says where this falls short.
+11. One pair of stray quotes, in rows that have all their cells, never joins two of my items or payments into one. A row can still be lost with no warning in these three cases, which the owner has accepted.
+    - The first row is also short of cells. Under `…,room,notes`, a row that ends `no,"` swallows one that ends `no,",wet`.
+    - A second pair of quotes hides a comma. Under `…,room,owner,notes`, a row that ends `no,",","` swallows one that ends `no,Den,",wet`.
+    - A quote opens in the header, and closes in an earlier column of the last row. A header that ends `,"room` swallows an only row that begins `TV 55",`, and the claim is settled with no items.
+12. Spending less than I claimed costs me no more than the shortfall, and never an item's cash value. Spending more adds nothing.
+13. Finishing a repair, whatever I spent, or closing my claim never lowers what's payable now.
+14. Closing my claim disallows all that's held, and changes no amount paid.
+15. For each coverage, what I've already been paid, what's due now and what's still held, less what's overpaid, is exactly what my items are paid and held.
+16. Once what's due is paid and listed, settling the same items again leaves nothing due, and no more overpaid than before.
+17. A payment changes no item's line, and nothing under the other coverage. The payments' order doesn't matter.
 
 ## Other rules
 - Underinsurance reduces building items only.
@@ -33,6 +40,8 @@ SPEC.md is a brief, so these are decided here until the owner says otherwise.
 - A policy has to list both coverages. For one that wasn't bought, write a limit of 0.
 - The tables are refused if two limits overlap without nesting, if a limit has both building and contents categories, or if it lists a category that doesn't exist.
 - A zero beside a real cost is only refused when a list is read. In an `Item` that a caller builds, it's a free remedy, since `none` says that it can't be done.
-- One bad item refuses the whole claim, and so does a total cost above $92,233,720,368,547,758.07.
+- One bad item refuses the whole claim, and so does a total cost above $92,233,720,368,547,758.07. The same goes for one bad payment, and for the payments' total.
 - In README.md's rule on stray quotes, a line break is an LF or a CR, even one by itself. The header's ignored and unnamed columns count towards its commas.
-- An unknown JSON field is refused. The CSV needs each of the seven columns once, in any order. Its other columns are ignored, even if they share a name.
+- An unknown JSON field is refused. The items need each of their seven columns once, and the payments each of their four, in any order. Other columns are ignored, even if they share a name. That includes a misspelled `spent`, such as `Spent`.
+- A refund needn't have the reference of a payment. It's only compared with its coverage's total.
+- The spaces around a reference are spaces and tabs, as for any cell. Capitals and leading zeros count.
