@@ -31,7 +31,7 @@ It exits with 1 if it refuses what a file says, with 2 for a wrong command line 
 ## How a claim is settled
 
 1. **Remedy.** An item is repaired if that's possible and costs no more than replacing it. That cost is the amount claimed.
-2. **Wear** is the item's age times its category's yearly rate, up to the category's maximum. At replacement cost it's held until the item is finished. At actual cash value it's disallowed.
+2. **Wear** is the item's age times its category's yearly rate, up to the category's maximum. At replacement cost it's held until the item is finished. At actual cash value it's disallowed. If a finished item at replacement cost had less spent on it than was claimed, the shortfall is disallowed as `not spent`, but never more than the wear.
 3. **Basement.** An item there is covered, covered up to an amount, or excluded, as its category says.
 4. **Underinsurance.** If the building's limit is below the required insurance, each building item is reduced in that proportion. The required insurance is a percentage of the building's value, or the most that the pool sells if that's less.
 5. **Category limits** are applied, innermost first.
@@ -55,6 +55,7 @@ example/ has one of each. They have to be in UTF-8. Amounts are dollars, with no
 | | `location` | `basement`, `ground_floor` or `upper_floor` |
 | | `repair_cost`, `replacement_cost` | Leave one empty if that can't be done. A zero is refused if the other cost is above zero. Beside an empty cell or another zero, it's a free item |
 | | `finished` | `yes` once the repair or replacement is done, and otherwise `no` |
+| | `spent` | Optional, and refused if it's there twice. What a finished item really cost, or empty for as claimed. An unfinished item with any amount here, even zero, is refused |
 
 Two stray quotes, such as ditto marks, can join two rows of the CSV into one. So a cell is refused if it has a line break and also at least as many commas as there are between the header's columns. That holds in every column, ignored ones too, and in the header. A real note of that shape has to be reworded, with fewer commas or on one line.
 

@@ -201,3 +201,59 @@ test "a cell of one line may have any number of commas" with scenarios {
     expect pays_now("3,500.00")
   })
 }
+
+// The statement's lines, with single spaces between their words.
+fn printed(options: Str = "") -> List<Text> {
+  result = run_command("tables policy items {options}".trim())
+  expect (result.exit_code, result.stderr) == (0, "")
+  result.stdout.lines().map(line => line.words().list().join(" "))
+}
+
+fn walls_line(spent: Str) -> Text {
+  write_items(["Hall walls,drywall,ground_floor,20,10000,14000,yes,{spent}"], ",spent")
+  printed()[1].trim_prefix("1 Hall walls repair 10,000.00 ")
+}
+
+test "what wasn't spent is disallowed, up to the item's wear" with scenarios {
+  with_example(() => {
+    expect walls_line("7000")
+      == "3,750.00 0.00 6,250.00 not spent 3,000.00; underinsurance 1,750.00; deductible 1,500.00"
+    for spent in ["6000", "0"] {
+      expect walls_line(spent)
+        == "3,000.00 0.00 7,000.00 not spent 4,000.00; underinsurance 1,500.00; deductible 1,500.00"
+    }
+
+    for spent in ["10000", "12000", ""] {
+      expect walls_line(spent)
+        == "6,000.00 0.00 4,000.00 underinsurance 2,500.00; deductible 1,500.00"
+    }
+  })
+}
+
+test "what wasn't spent comes before the basement rule, and only at replacement cost"
+    with scenarios {
+  with_example(() => {
+    write_items(
+      ["Washer,appliances,basement,5,,900,yes,600", "Sofa,furniture,ground_floor,5,,4000,yes,3000"],
+      ",spent",
+    )
+    expect pays_now("1,950.00")
+    expect not settle_files().stdout.contains("not spent")
+
+    write_file("policy", policy_json.replace("actual_cash_value", "replacement_cost"))
+    expect printed()[1..3] == [
+      "1 Washer replace 900.00 428.57 0.00 471.43 not spent 300.00; basement 100.00; deductible 71.43",
+      "2 Sofa replace 4,000.00 2,571.43 0.00 1,428.57 not spent 1,000.00; deductible 428.57",
+    ]
+  })
+}
+
+test "an amount spent is refused if it's negative, or the item isn't finished" with scenarios {
+  with_example(() => {
+    write_items(["Sofa,furniture,ground_floor,5,,4000,no,0"], ",spent")
+    expect settle_files()
+      == refused("items: an item that isn't finished can't have an amount spent, on line 2")
+    write_items(["Sofa,furniture,ground_floor,5,,4000,yes,-1"], ",spent")
+    expect settle_files() == refused("items: spent: can't be negative, on line 2")
+  })
+}

@@ -17,9 +17,11 @@ pub data Item {
   repair_cost: Amount? = none,       // None if it can't be repaired.
   replacement_cost: Amount? = none,  // None for work such as cleaning, which replaces nothing.
   is_finished: Bool = false,         // Whether the repair or the replacement has been done.
+  spent: Amount? = none,             // What that really cost. None means as claimed.
 }
   where repair_cost is not none or replacement_cost is not none,
-    "an item needs a repair cost or a replacement cost"
+    "an item needs a repair cost or a replacement cost",
+    is_finished or spent is none, "an item that isn't finished can't have an amount spent"
 
 pub Item is csv.Csv { is_finished as "finished" }
 
@@ -35,7 +37,7 @@ fn Item.has_zero_beside_cost(self) -> Bool {
     and (repair == 0) != (replacement == 0)
 }
 
-// Reads CSV that has a header row, and a column for each of an item's fields.
+// Reads CSV that has a header row, and a column for each of an item's fields. It may lack `spent`.
 pub fn read_items(text: Str) -> List<Item> fails csv.ParseError | csv.RecordError {
   // A row that has a cost above zero is never claimed at zero.
   claim if succeeds {
@@ -51,7 +53,8 @@ pub fn read_items(text: Str) -> List<Item> fails csv.ParseError | csv.RecordErro
     max_row_bytes: system.no_limit,
   }
 
-  csv.decode_with<ListedItem>(text, options, records: csv.RecordOptions { trim_cells: true })
+  records = csv.RecordOptions { allow_missing: ["spent"], trim_cells: true }
+  csv.decode_with<ListedItem>(text, options, records: records)
 }
 
 // Two stray quotes in one column are valid CSV, in which all that's between them is one cell. That

@@ -122,7 +122,8 @@ test "no other columns change what's read, unless they look like joined rows" (
 ) {
   var columns = door_columns(), rng = random.new(seed)
   for other in others {
-    if door_columns().any(needed => needed.name == other.name.trim()) { continue }
+    name = other.name.trim()
+    if name == "spent" or door_columns().any(needed => needed.name == name) { continue }
     columns.extend([other, other])
   }
 
@@ -149,6 +150,32 @@ test "an item isn't taken to be finished, or unfinished, without a plain answer"
   expect read_items(header + "Door,doors,ground_floor,1,5,9,{answer}\n") fails csv.RecordError {
     ..,
   }
+}
+
+fn door_spending(finished: Str, spent: Str) -> Text {
+  "{header.trim()},spent\nDoor,doors,ground_floor,2.5,40,100,{finished},{spent}\n"
+}
+
+test "what was spent is an amount, or an empty cell" {
+  done = Item { ..door(40, 100), is_finished: true }
+  expect read_items(door_spending("yes", " 35.10 ")) == [Item { ..done, spent: 35.10 }]
+  expect read_items(door_spending("yes", each(zeros))) == [Item { ..done, spent: 0 }]
+  expect read_items(door_spending("yes", "35").replace("spent", " spent "))[0].spent == 35
+  empty = each("", " ")
+  expect read_items(door_spending("yes", empty)) == [done]
+  expect read_items(door_spending("no", empty)) == [door(40, 100)]
+  expect refusal(door_spending("yes", "n/a"))
+    == "spent: must be a number with at most 2 decimal places, on line 2"
+}
+
+test "an unfinished item can't have any amount spent" (spent: Amount) {
+  expect refusal(door_spending("no", each("0", "{spent}")))
+    == "an item that isn't finished can't have an amount spent, on line 2"
+}
+
+test "the spent column is refused if it's there twice" {
+  expect refusal("spent,{door_spending("yes", "35")}")
+    == "two columns have the same name, on line 1"
 }
 
 test "wherever two stray quotes fall among the rows, no item is lost" {

@@ -68,15 +68,17 @@ pub spec fn accounts_for(lines: [Line], items: [Item], tables: Tables) -> Bool {
   }
 }
 
-// Wear, the basement rule and underinsurance each take exactly their amount. Whatever else the item
-// shares in can only lower what those leave it to be paid, and to be held.
+// Wear, what wasn't spent, the basement rule and underinsurance each take exactly their amount.
+// Whatever else the item shares in can only lower what those leave it to be paid, and to be held.
 pub spec fn is_assessed(line: Line, category: Category, policy: Policy, needed: Int) -> Bool {
   worn = after_wear(line.item, category, policy, :in_the_end)
-  restricted = after_basement(line.item, category, worn)
+  incurred = after_spending(line.item, category, worn)
+  restricted = after_basement(line.item, category, incurred)
   in_the_end = worth(line.item, category, policy, needed, :in_the_end)
   now = worth(line.item, category, policy, needed, :now)
   line.cut_for(:wear) == lowest_estimate(line.item) - worn
-    and line.cut_for(:basement) == worn - restricted
+    and line.cut_for(:not_spent) == worn - incurred
+    and line.cut_for(:basement) == incurred - restricted
     and line.cut_for(:underinsurance) == restricted - in_the_end
     and line.paid.units <= now
     and line.held.units <= in_the_end - now

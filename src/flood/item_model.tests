@@ -101,6 +101,7 @@ fn Drawing.tables(edit self) -> Tables {
 
 fn Drawing.item(edit self, categories: [Text]) -> Item {
   estimates = @rng.below(3)
+  is_finished = @rng.below(3) == 0
   Item {
     description: "",
     category: categories[@rng.below(categories.size)],
@@ -108,7 +109,8 @@ fn Drawing.item(edit self, categories: [Text]) -> Item {
     age_years: Years.units(@up_to(20_00)),
     repair_cost: if estimates == 0 { none } else { @amount() },
     replacement_cost: if estimates == 1 { none } else { @amount() },
-    is_finished: @rng.below(3) == 0,
+    is_finished,
+    spent: if is_finished and @is_heads() { @amount() } else { none },
   }
 }
 
@@ -162,6 +164,8 @@ fn Case.alone(self, item: Item) -> Account {
     account.lower_to(:wear, cost - wear, 0)
   } else if not item.is_finished {
     account.lower_to(:wear, cost - wear, wear)
+  } else if item.spent is some(spent) {
+    account.lower_to(:not_spent, cents(spent).clamp(cost - wear, cost), 0)
   }
 
   if item.location is :basement and category.in_basement is not :covered {
@@ -293,6 +297,8 @@ test "a fixed run of claims matches the model, and reaches the cases that are ha
 
   parts: List<Text> = [
     "wear, basement",
+    "not_spent, basement",
+    "not_spent, underinsurance",
     "basement, underinsurance",
     "underinsurance, limit",
     "limit, limit, limit",

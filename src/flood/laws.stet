@@ -19,15 +19,23 @@ pub spec fn owed(items: [Item], policy: Policy, tables: Tables, stage: Stage) ->
     + entitlement(items, policy, tables, :contents, stage)
 }
 
-// The same items, of which some more may be finished.
+// The same items, of which some more may be finished, for any amounts.
 pub spec fn has_progressed(earlier: [Item], later: [Item]) -> Bool {
   later.size == earlier.size and every at in 0..earlier.size {
-    later[at] == earlier[at] or later[at] == Item { ..earlier[at], is_finished: true }
+    later[at] == earlier[at] or is_newly_finished(earlier[at], later[at])
   }
 }
 
-// Finishing repairs only moves money from held to paid, and finishing them all pays exactly what
-// was held. This holds for each coverage, and for the whole claim.
+// No newly finished item cost less than was claimed.
+pub spec fn spent_in_full(earlier: [Item], later: [Item]) -> Bool {
+  later.size == earlier.size and every at in 0..earlier.size {
+    earlier[at].is_finished or not cost_less_than_claimed(later[at])
+  }
+}
+
+// Whatever was spent, finishing repairs never lowers what's payable now, and pays at most what was
+// held. If none cost less than was claimed, finishing them all pays exactly that. This holds for
+// each coverage, and for the whole claim.
 pub proof fn finishing_pays_what_was_held(
   earlier: [Item],
   later: [Item],
@@ -42,7 +50,9 @@ pub proof fn finishing_pays_what_was_held(
       and first.totals(coverage) returns before
       and second.totals(coverage) returns after {
     after.paid >= before.paid
-      and after.paid + after.held == before.paid + before.held
+      and after.paid + after.held <= before.paid + before.held
+      and (after.paid + after.held == before.paid + before.held
+        or not spent_in_full(earlier, later))
       and (after.held == 0 or any item in later { not item.is_finished })
   }
 
@@ -95,5 +105,20 @@ pub proof fn no_cut_without_cause(items: [Item], policy: Policy, tables: Tables,
       and (items[at].location is :basement or line.cut_for(:basement) == 0)
       and ((line.coverage is :building and policy.building.limit < policy.building_value)
         or line.cut_for(:underinsurance) == 0)
+  }
+}
+
+// Spending less than was claimed costs no more than the shortfall, and never an item's cash value.
+// Spending in full costs nothing, and nor does any spending on an item that's insured at cash
+// value.
+pub proof fn thrift_keeps_cash_value(items: [Item], policy: Policy, tables: Tables, at: Int) {
+  require 0 <= at < items.size
+  claim if settle(items, policy, tables) returns settlement
+      and tables.categories.get(items[at].category) is some(category) {
+    line = settlement.lines[at]
+    cut = line.cut_for(:not_spent)
+    cut <= max(line.claimed.units - (items[at].spent else line.claimed).units, 0)
+      and line.claimed.units - cut >= cash_value(items[at], category)
+      and (policy.terms(line.coverage).basis is :replacement_cost or cut == 0)
   }
 }

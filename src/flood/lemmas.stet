@@ -13,6 +13,7 @@ spec fn is_reduced(before: [Line], after: [Line]) -> Bool {
       and after[at].paid <= before[at].paid
       and after[at].held <= before[at].held
       and after[at].cut_for(:wear) == before[at].cut_for(:wear)
+      and after[at].cut_for(:not_spent) == before[at].cut_for(:not_spent)
       and after[at].cut_for(:basement) == before[at].cut_for(:basement)
       and after[at].cut_for(:underinsurance) == before[at].cut_for(:underinsurance)
   }
@@ -145,21 +146,32 @@ proof fn finishing_keeps_entitlement(
   coverage: Coverage,
 ) {
   require has_progressed(earlier, later)
-  claim entitlement(later, policy, tables, coverage, :in_the_end)
-    == entitlement(earlier, policy, tables, coverage, :in_the_end)
+
+  spec promised = entitlement(earlier, policy, tables, coverage, :in_the_end)
+  claim entitlement(later, policy, tables, coverage, :in_the_end) <= promised
+  claim if spent_in_full(earlier, later) {
+    entitlement(later, policy, tables, coverage, :in_the_end) == promised
+  }
+
   claim entitlement(later, policy, tables, coverage, :now)
     >= entitlement(earlier, policy, tables, coverage, :now)
 
-  prove losses_of(later, policy, tables, coverage, :in_the_end)
-    == losses_of(earlier, policy, tables, coverage, :in_the_end)
-
-  before = losses_of(earlier, policy, tables, coverage, :now)
-  after = losses_of(later, policy, tables, coverage, :now)
-  prove every at in 0..earlier.size { before[at].cents <= after[at].cents } by {
-    if tables.categories.get(earlier[at].category) is some(category) {
-      worth_never_falls(earlier[at], category, policy, insurance_needed(policy, tables))
+  now_before = losses_of(earlier, policy, tables, coverage, :now)
+  now_after = losses_of(later, policy, tables, coverage, :now)
+  end_before = losses_of(earlier, policy, tables, coverage, :in_the_end)
+  end_after = losses_of(later, policy, tables, coverage, :in_the_end)
+  prove every at in 0..earlier.size {
+    now_before[at].cents <= now_after[at].cents
+      and end_after[at].cents <= end_before[at].cents
+      and (end_after[at] == end_before[at] or not spent_in_full(earlier, later))
+  } by {
+    if later[at] != earlier[at] and tables.categories.get(earlier[at].category) is some(category) {
+      needed = insurance_needed(policy, tables)
+      finishing_keeps_worth(earlier[at], later[at], category, policy, needed)
     }
   }
 
-  more_leaves_more(before, after, tables.limits_innermost_first())
+  prove if spent_in_full(earlier, later) { end_after == end_before }
+  more_leaves_more(now_before, now_after, tables.limits_innermost_first())
+  more_leaves_more(end_after, end_before, tables.limits_innermost_first())
 }

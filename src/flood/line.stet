@@ -7,6 +7,7 @@ import ./policy { Coverage }
 
 pub type Reason =
   | wear
+  | not_spent
   | basement
   | underinsurance
   | category_limit(name: Text)

@@ -26,6 +26,7 @@ type Loss {
   repair: Cents?,
   replacement: Cents,
   is_finished: Bool,
+  spent: Cents?,  // Only known once it's finished.
 }
 
 type Cover { limit: LargeCents, deductible: Cents, basis: Basis }
@@ -92,6 +93,7 @@ fn World.settled(self, losses: [Loss]) -> Settlement {
     repair_cost: loss.repair.map(cents => usd(cents)),
     replacement_cost: usd(loss.replacement),
     is_finished: loss.is_finished,
+    spent: if loss.is_finished { loss.spent.map(cents => usd(cents)) } else { none },
   })
 
   policy = Policy {
@@ -113,13 +115,22 @@ fn rounded(numerator: Int, denominator: Int) -> Int {
   (2 * numerator + denominator) / (2 * denominator)
 }
 
+fn Loss.claimed(self) -> Int { min(@repair else @replacement, @replacement) }
+
+fn Loss.shortfall(self) -> Int {
+  if @spent is some(spent) { max(@claimed() - spent, 0) } else { 0 }
+}
+
 // What one loss is worth before anything is shared.
 fn World.worth(self, loss: Loss) -> Int {
   is_building = loss.kind.coverage is :building
-  var cents: Int = min(loss.repair else loss.replacement, loss.replacement)
+  var cents = loss.claimed()
+  wear = rounded(cents * min(loss.age * loss.kind.wear_per_year, loss.kind.max_wear * 10), 1000)
   basis = if is_building { @building.basis } else { @contents.basis }
   if basis is :actual_cash_value or not loss.is_finished {
-    cents -= rounded(cents * min(loss.age * loss.kind.wear_per_year, loss.kind.max_wear * 10), 1000)
+    cents -= wear
+  } else {
+    cents -= min(loss.shortfall(), wear)
   }
 
   if loss.location is :basement {
@@ -153,8 +164,13 @@ fn World.payable(self, losses: [Loss], coverage: Coverage) -> Int {
   min(max(total - cover.deductible, 0), cover.limit)
 }
 
+// What's held supposes that the remaining repairs will cost what was claimed.
 fn all_finished(losses: [Loss]) -> List<Loss> {
-  losses.map(loss => Loss { ..loss, is_finished: true })
+  losses.map(loss => if loss.is_finished {
+    loss
+  } else {
+    Loss { ..loss, is_finished: true, spent: none }
+  })
 }
 
 test "a claim is refused just if its building limit is above the pool's maximum" (
@@ -191,10 +207,16 @@ test "each finished repair moves money from held to paid, until none is held" (
   coverage = each(Coverage.all)
   var progress = copy losses, before = world.settled(losses).totals(coverage)
   for at in 0..progress.size {
+    is_as_promised = progress[at].is_finished or progress[at].shortfall() == 0
     progress[at].is_finished = true
     after = world.settled(progress).totals(coverage)
     expect after.paid >= before.paid
-    expect after.paid + after.held == before.paid + before.held
+    if is_as_promised {
+      expect after.paid + after.held == before.paid + before.held
+    } else {
+      expect after.paid + after.held <= before.paid + before.held
+    }
+
     before = after
   }
 

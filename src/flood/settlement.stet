@@ -14,7 +14,8 @@ import ./nesting { capping_first_limit, fitting_loses_nothing, more_leaves_more 
 import ./policy { Coverage, Policy, Terms }
 import ./tables { Category, Flaw, Limit, Tables, is_innermost_first }
 import ./worth {
-  after_basement, after_wear, insurance_needed, lowest_estimate, worth, worth_never_falls,
+  after_basement, after_spending, after_wear, cash_value, insurance_needed, lowest_estimate, worth,
+  cost_less_than_claimed, finishing_keeps_worth, is_newly_finished,
 }
 
 // There's a line for each item, in the items' order.
@@ -40,8 +41,8 @@ Refusal is Shown {
   }
 }
 
-// Takes each item through wear, the basement rule and underinsurance. Then applies the category
-// limits, and each coverage's deductible and limit.
+// Takes each item through wear, what was spent, the basement rule and underinsurance. Then applies
+// the category limits, and each coverage's deductible and limit.
 pub fn settle(items: [Item], policy: Policy, tables: Tables) -> Settlement fails Refusal | Flaw {
   claim never panics
   claim succeeds == can_be_settled(items, policy, tables)
@@ -129,7 +130,11 @@ fn assess(item: Item, category: Category, policy: Policy, required_insurance: Am
   wear = category.wear(line.claimed, item.age_years)
   match policy.terms(category.coverage).basis {
     :actual_cash_value => line.disallow(:wear, wear, 0)
-    :replacement_cost => if not item.is_finished { line.hold(wear) }
+    :replacement_cost => if not item.is_finished {
+      line.hold(wear)
+    } else if item.spent is some(spent) and spent < line.claimed {
+      line.disallow(:not_spent, min(line.claimed - spent, wear), 0)
+    }
   }
 
   if item.location is :basement {

@@ -51,6 +51,7 @@ fn totals_row(title: Str, totals: Totals) -> List<Text> {
 fn describe(reason: Reason) -> Text {
   match reason {
     :wear => "wear"
+    :not_spent => "not spent"
     :basement => "basement"
     :underinsurance => "underinsurance"
     :category_limit(name) => "{name} limit"

@@ -15,14 +15,24 @@ pub spec fn lowest_estimate(item: Item) -> Int {
   }
 }
 
+pub spec fn cash_value(item: Item, category: Category) -> Int {
+  cost = lowest_estimate(item)
+  by_age = item.age_years.units * category.wear_percent_per_year.units
+  cost - nearest(cost * min(by_age, category.max_wear_percent.units * 100), 1_000_000)
+}
+
 // Wear is only ever paid at replacement cost, and then only once the item is finished.
 pub spec fn after_wear(item: Item, category: Category, policy: Policy, stage: Stage) -> Int {
   cost = lowest_estimate(item)
   terms = if category.coverage is :building { policy.building } else { policy.contents }
   if terms.basis is :replacement_cost and (item.is_finished or stage is :in_the_end) { return cost }
+  cash_value(item, category)
+}
 
-  by_age = item.age_years.units * category.wear_percent_per_year.units
-  cost - nearest(cost * min(by_age, category.max_wear_percent.units * 100), 1_000_000)
+// An item gets no more than was spent on it, except that it always keeps its cash value.
+pub spec fn after_spending(item: Item, category: Category, cents: Int) -> Int {
+  spent = item.spent else return cents
+  min(cents, max(spent.units, cash_value(item, category)))
 }
 
 pub spec fn after_basement(item: Item, category: Category, cents: Int) -> Int {
@@ -47,18 +57,35 @@ pub spec fn worth(
   needed: Int,
   stage: Stage,
 ) -> Int {
-  restricted = after_basement(item, category, after_wear(item, category, policy, stage))
+  worn = after_wear(item, category, policy, stage)
+  restricted = after_basement(item, category, after_spending(item, category, worn))
   insured = policy.building.limit.units
   if category.coverage is :contents or insured >= needed { return restricted }
   nearest(restricted * insured, needed)
 }
 
-pub proof fn worth_never_falls(item: Item, category: Category, policy: Policy, needed: Int) {
-  claim worth(item, category, policy, needed, :now)
-    <= worth(item, category, policy, needed, :in_the_end)
+// Whether `later` is an unfinished item that has since been finished, whatever was spent on it.
+pub spec fn is_newly_finished(earlier: Item, later: Item) -> Bool {
+  not earlier.is_finished and later == Item { ..earlier, is_finished: true, spent: later.spent }
+}
 
-  now = after_basement(item, category, after_wear(item, category, policy, :now))
-  in_the_end = after_basement(item, category, after_wear(item, category, policy, :in_the_end))
-  prove now <= in_the_end
-  prove now * policy.building.limit.units <= in_the_end * policy.building.limit.units
+pub spec fn cost_less_than_claimed(item: Item) -> Bool {
+  item.spent is some(spent) and spent.units < lowest_estimate(item)
+}
+
+// A finished item is worth at least what it was paid before, and at most what it was promised.
+pub proof fn finishing_keeps_worth(
+  earlier: Item,
+  later: Item,
+  category: Category,
+  policy: Policy,
+  needed: Int,
+) {
+  require is_newly_finished(earlier, later)
+
+  spec promised = worth(earlier, category, policy, needed, :in_the_end)
+  spec finished = worth(later, category, policy, needed, :in_the_end)
+  claim worth(later, category, policy, needed, :now) == finished
+  claim worth(earlier, category, policy, needed, :now) <= finished <= promised
+  claim cost_less_than_claimed(later) or finished == promised
 }
