@@ -36,6 +36,7 @@ It exits with 1 if it refuses what a file says, with 2 for a wrong command line 
 4. **Underinsurance.** If the building's limit is below the required insurance, each building item is reduced in that proportion. The required insurance is a percentage of the building's value, or the most that the pool sells if that's less.
 5. **Category limits** are applied, innermost first.
 6. **The deductible, and then the policy's limit,** are applied to the building and to the contents separately.
+7. **Closing.** With `--close`, whatever is still held for each item is disallowed as `lapsed`. No amount paid changes.
 
 When repairs are done, mark those items finished and settle again. "Payable now" is for the whole claim so far, so subtract any payment that was already made. NOTES.md has the finer rules, and the open questions.
 
@@ -80,7 +81,7 @@ pub fn summary(items_csv: Str, policy_json: Str, tables_json: Str) -> Text {
 }
 ```
 
-`settlement.lines` has each item's `remedy`, `claimed`, `paid`, `held` and `cuts`, and each cut has a reason and an amount. `settlement.totals(:building)` adds up one coverage.
+`settlement.lines` has each item's `remedy`, `claimed`, `paid`, `held` and `cuts`, and each cut has a reason and an amount. `settlement.totals(:building)` adds up one coverage. `settlement.close()` closes a settlement that's in a `var`.
 
 ## What's proved, and what's tested
 

@@ -1,4 +1,4 @@
-// flood TABLES POLICY ITEMS
+// flood TABLES POLICY ITEMS [--close]
 //
 // Reads the three files, has the library in flood/ settle the claim, and prints the statement.
 import cli
@@ -15,6 +15,7 @@ data Options {
   tables: cli.File,  // the pool's tables, in JSON
   policy: cli.File,  // the policy, in JSON
   items: cli.File,   // the damaged items, in CSV
+  close: Bool,       // close the claim, so that whatever is still held lapses
 }
 
 Options is cli.Cli { tables as "TABLES", policy as "POLICY", items as "ITEMS" }
@@ -30,7 +31,7 @@ fn run(options: Options) -> Text {
   tables = load(options.tables, text => read_tables(text))
   policy = load(options.policy, text => read_policy(text))
   items = load(options.items, read_items)
-  settlement = settle(items, policy, tables) catch e {
+  var settlement = settle(items, policy, tables) catch e {
     at_fault = match e {
       Flaw(_) => options.tables
       Refusal(:building_limit_too_high(_, _)) => options.policy
@@ -40,6 +41,7 @@ fn run(options: Options) -> Text {
     fail BadInput { file: at_fault.text(), problem: "{e}" }
   }
 
+  if options.close { settlement.close() }
   statement(settlement)
 }
 

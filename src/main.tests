@@ -257,3 +257,23 @@ test "an amount spent is refused if it's negative, or the item isn't finished" w
     expect settle_files() == refused("items: spent: can't be negative, on line 2")
   })
 }
+
+test "closing lapses what's held, and changes no other item" with scenarios {
+  with_example(() => {
+    open = printed()
+    closed = printed("--close")
+    expect closed[2..4] == [
+      "2 Furnace replace 4,000.00 1,200.00 0.00 2,800.00 underinsurance 1,000.00; deductible 300.00; lapsed 1,500.00",
+      "3 Hall walls repair 10,000.00 3,600.00 0.00 6,400.00 underinsurance 2,500.00; deductible 900.00; lapsed 3,000.00",
+    ]
+    expect closed[..2] == open[..2] and closed[4..10] == open[4..10]
+    expect closed[10..] == [
+      "Building 19,000.00 6,000.00 0.00 13,000.00",
+      "Contents 9,700.00 4,500.00 0.00 5,200.00",
+      "Total 28,700.00 10,500.00 0.00 18,200.00",
+      "",
+      "Payable now: 10,500.00",
+      "Held until repairs are finished: 0.00",
+    ]
+  })
+}

@@ -99,3 +99,12 @@ pub spec fn fits_category(line: Line, category: Category) -> Bool {
       :excluded => line.allowed_cents() == 0
     })
 }
+
+// All that each item had held is disallowed as lapsed, and it's paid the same.
+pub spec fn has_lapsed(open: [Line], closed: [Line]) -> Bool {
+  closed.size == open.size and every at in 0..open.size {
+    closed[at].is_cut_from(open[at], :lapsed)
+      and closed[at].paid == open[at].paid
+      and closed[at].held == 0
+  }
+}

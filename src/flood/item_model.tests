@@ -258,8 +258,10 @@ fn Case.modeled(self) -> List<Account> {
   accounts
 }
 
-fn Case.settled(self) -> List<Account> {
-  settle(@items, @policy, @tables).lines.map(line => Account {
+fn Case.settled(self, closings: Int = 0) -> List<Account> {
+  var settlement = settle(@items, @policy, @tables)
+  for _ in 0..closings { settlement.close() }
+  settlement.lines.map(line => Account {
     category: line.item.category,
     coverage: line.coverage,
     remedy: line.remedy,
@@ -276,6 +278,13 @@ const sizes = [9, 5_000_00, 750_000_000_000_000_000]
 test "each item's amounts and reasons match the model" (seed: u64) {
   case = drawn_case(seed, each(sizes))
   expect case.settled() == case.modeled()
+}
+
+test "closing, once or twice, lapses what each item has held after every other rule" (seed: u64) {
+  case = drawn_case(seed, each(sizes))
+  var accounts = case.modeled()
+  for edit account in accounts { account.lower_to(:lapsed, account.paid, 0) }
+  expect case.settled(closings: each(1, 2)) == accounts
 }
 
 // The names of an account's reasons, in order, such as "basement, limit, limit".

@@ -72,6 +72,20 @@ pub proof fn finishing_pays_what_was_held(
   }
 }
 
+// Closing changes nothing that's payable now, and leaves nothing held.
+pub proof fn closing_keeps_what_is_payable(
+  open: Settlement,
+  closed: Settlement,
+  coverage: Coverage?,
+) {
+  require has_lapsed(open.lines, closed.lines)
+  claim if open.totals(coverage) returns before and closed.totals(coverage) returns after {
+    after.paid == before.paid
+      and after.held == 0
+      and after.disallowed == before.disallowed + before.held
+  }
+}
+
 // The limits never cost a homeowner more than they have to. However else the money were shared
 // among the items, no more would be paid, now or in the end. This doesn't depend on the order in
 // which limits are applied.

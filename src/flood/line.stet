@@ -13,6 +13,7 @@ pub type Reason =
   | category_limit(name: Text)
   | deductible
   | policy_limit
+  | lapsed
 
 // An amount that's disallowed, and why.
 pub data Cut { reason: Reason, amount: Amount }

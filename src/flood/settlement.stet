@@ -223,6 +223,14 @@ fn apply_terms(edit lines: [Line], coverage: Coverage, terms: Terms) {
   proof stages_match_group(lines, coverage)
 }
 
+// Closes the claim, so that whatever is still held lapses.
+pub fn Settlement.close(edit self) {
+  claim never panics
+  claim has_lapsed(old @lines, @lines)
+
+  for edit line in @lines { line.disallow(:lapsed, 0, line.held) }
+}
+
 // The totals for one coverage, or for the whole claim if none is given.
 pub fn Settlement.totals(self, coverage: Coverage? = none) -> Totals {
   claim result.claimed.units == total_claimed(@lines, coverage)

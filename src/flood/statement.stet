@@ -57,6 +57,7 @@ fn describe(reason: Reason) -> Text {
     :category_limit(name) => "{name} limit"
     :deductible => "deductible"
     :policy_limit => "policy limit"
+    :lapsed => "lapsed"
   }
 }
 
