@@ -2,8 +2,8 @@
 pub module
 
 import csv
-import system
 import ./money { Amount }
+import ./spreadsheet { read_rows }
 
 pub type Years = Decimal(2) where it >= 0, "can't be negative"
 pub type Location = basement | ground_floor | upper_floor
@@ -46,48 +46,7 @@ pub fn read_items(text: Str) -> List<Item> fails csv.ParseError | csv.RecordErro
     }
   }
 
-  check_joined_rows(text)
-  check_header(text)
-  options = csv.Options {
-    header_rules: csv.HeaderRules { duplicate_names: :first },
-    max_row_bytes: system.no_limit,
-  }
-
-  records = csv.RecordOptions { allow_missing: ["spent"], trim_cells: true }
-  csv.decode_with<ListedItem>(text, options, records: records)
-}
-
-// Two stray quotes in one column are valid CSV, in which all that's between them is one cell. That
-// cell has the end of one row and the start of another, so it has a whole row's commas.
-fn check_joined_rows(text: Str) {
-  if not text.has('"') { return }  // Only a quoted cell can have a line break.
-
-  var rows = csv.reader(text, ',')
-  if not rows.next() { return }
-  commas = rows.row.size - 1
-  loop {
-    if rows.row.any(cell => (cell.has('\n') or cell.has('\r')) and cell.count(",") >= commas) {
-      fail csv.RecordError {
-        column: "",
-        line: rows.line,
-        message: "a stray quote may have joined rows, since a cell has a line break and a row's worth of commas",
-      }
-    }
-
-    if not rows.next() { return }
-  }
-}
-
-// Ignored columns may share a name. One that's read may not, since either of the two could be
-// meant.
-fn check_header(text: Str) {
-  var header = csv.reader(text, ',')
-  _ = header.next()
-  for name in csv.column_names<Item>() {
-    if header.row.count(heading => heading.trim() == name) > 1 {
-      fail csv.ParseError { line: header.line, kind: :duplicate_column }
-    }
-  }
+  read_rows<ListedItem>(text, optional_columns: ["spent"])
 }
 
 pub fn Item.remedy(self) -> Remedy {

@@ -1,0 +1,49 @@
+// Reads the CSV that adjusters keep, by the same rules whatever it lists.
+import csv
+import system
+
+// Finds each field's column by its name in the header, and ignores the other columns.
+internal fn read_rows<Row: csv.Csv + Owned>(text: Str, optional_columns: [Str] = []) -> List<Row> {
+  check_joined_rows(text)
+  check_header(text, csv.column_names<Row>())
+  options = csv.Options {
+    header_rules: csv.HeaderRules { duplicate_names: :first },
+    max_row_bytes: system.no_limit,
+  }
+
+  records = csv.RecordOptions { allow_missing: optional_columns, trim_cells: true }
+  csv.decode_with<Row>(text, options, records: records)
+}
+
+// Two stray quotes in one column are valid CSV, in which all that's between them is one cell. That
+// cell has the end of one row and the start of another, so it has a whole row's commas.
+fn check_joined_rows(text: Str) {
+  if not text.has('"') { return }  // Only a quoted cell can have a line break.
+
+  var rows = csv.reader(text, ',')
+  if not rows.next() { return }
+  commas = rows.row.size - 1
+  loop {
+    if rows.row.any(cell => (cell.has('\n') or cell.has('\r')) and cell.count(",") >= commas) {
+      fail csv.RecordError {
+        column: "",
+        line: rows.line,
+        message: "a stray quote may have joined rows, since a cell has a line break and a row's worth of commas",
+      }
+    }
+
+    if not rows.next() { return }
+  }
+}
+
+// Ignored columns may share a name. One that's read may not, since either of the two could be
+// meant.
+fn check_header(text: Str, names: [Text]) {
+  var header = csv.reader(text, ',')
+  _ = header.next()
+  for name in names {
+    if header.row.count(heading => heading.trim() == name) > 1 {
+      fail csv.ParseError { line: header.line, kind: :duplicate_column }
+    }
+  }
+}
