@@ -15,6 +15,18 @@ internal fn read_rows<Row: csv.Csv + Owned>(text: Str, optional_columns: [Str] =
   csv.decode_with<Row>(text, options, records: records)
 }
 
+// The line on which one of the rows from `read_rows` starts. Those are numbered from 1, and leave
+// out the header and any row of blank cells.
+internal fn line_of_row(text: Str, number: Int) -> Int {
+  var rows = csv.reader(text, ','), seen = 0
+  _ = rows.next()
+  while seen < number and rows.next() {
+    if not rows.row.all(cell => cell.is_blank()) { seen += 1 }
+  }
+
+  rows.line
+}
+
 // Two stray quotes in one column are valid CSV, in which all that's between them is one cell. That
 // cell has the end of one row and the start of another, so it has a whole row's commas.
 fn check_joined_rows(text: Str) {

@@ -1,0 +1,125 @@
+import random
+
+const header = "reference,coverage,kind,amount\n"
+const largest = "92233720368547758.07"
+
+// What each coverage has already paid, or else why the text is refused.
+fn outcome(text: Str) -> Text {
+  ledger = read_payments(text) catch e { return "{e}" }
+  "{ledger.building} and {ledger.contents}"
+}
+
+fn listed(rows: [Str]) -> Text { outcome(header + rows.join("\n")) }
+
+fn repeated_on(line: Int) -> Text {
+  "an earlier row has the same reference, coverage and kind, on line {line}"
+}
+
+test "each coverage has paid its payments less its refunds" {
+  expect listed([]) == "0.00 and 0.00"
+  expect listed(["1,building,payment,20", "2,building,payment,0.50", "1,contents,payment,7"])
+    == "20.50 and 7.00"
+  expect listed(["R,contents,refund,2", "1,contents,payment,7"]) == "0.00 and 5.00"
+  expect listed(["1,building,refund,7", "1,building,payment,7"]) == "0.00 and 0.00"
+}
+
+test "columns may be in any order, and others are ignored" {
+  expect outcome("note,amount, kind,note,coverage,reference\nx, 5 , payment,y, contents ,1\n")
+    == "0.00 and 5.00"
+}
+
+test "each of the four columns is needed once, even with no rows" {
+  var names = header.trim().split(',').list()
+  name = names.remove(each(0..4))
+  expect read_payments(names.join(",")) fails csv.RecordError { .. }
+  expect outcome("{name},{header}") == "two columns have the same name, on line 1"
+  expect read_payments("") fails csv.RecordError { .. }
+}
+
+test "a bad row is refused, with its line and column" {
+  expect listed([each("", " ", "\"\t\"") + ",building,payment,5"])
+    == "reference: can't be empty, on line 2"
+  expect listed(["1,building,refund," + each("0", "-0.01")])
+    == "amount: must be above zero, on line 2"
+  expect listed([" , , , "]) == "reference: can't be empty, on line 2"
+  expect listed(["1,building,payment,"])
+    == "amount: is empty, but must be a number with at most 2 decimal places, on line 2"
+  expect listed(["1,building,payment,5.001"])
+    == "amount: must be a number with at most 2 decimal places, on line 2"
+  expect listed(["1,building,advance,5"])
+    == "kind: must be one of the allowed values (payment, refund), on line 2"
+}
+
+test "references are compared exactly, without the spaces around them" {
+  first = "a1,building,payment,5"
+  expect listed([first, each("a1", " a1\t", `" a1 "`) + ",building,payment,3"]) == repeated_on(3)
+  expect listed([first, each("A1", "a01", "a 1") + ",building,payment,3"]) == "8.00 and 0.00"
+}
+
+test "a repeated row's line counts blank rows, and the lines of earlier cells" {
+  blank = each("", ",,,,", `"",,,,`)
+  text = "\nnote,{header}\"Two\nlines\",1,building,payment,5\n{blank}\n,1,building,payment,5\n"
+  expect outcome(text.replace("\n", each("\n", "\r\n"))) == repeated_on(6)
+}
+
+test "one coverage's payments don't cover the other's refunds" {
+  expect listed(["1,contents,payment,9", "1,building,payment,5", "R,building,refund,5.01"])
+    == "more was refunded than paid for the building"
+}
+
+test "the payments of both coverages have to be countable together, before any refund" {
+  most = "A,building,payment,{largest}"
+  expect listed([most]) == "{largest} and 0.00"
+  expect listed([most, "A,building,refund,{largest}"]) == "0.00 and 0.00"
+  expect listed([most, "R,building,refund,1", "B,{each(Coverage.all).name},payment,0.01"])
+    == "the payments add up to more than can be counted"
+  expect listed([most, "R,building,refund,{largest}", "S,building,refund,{largest}"])
+    == "more was refunded than paid for the building"
+}
+
+test "wherever two stray quotes fall among the rows, no payment is lost" {
+  ending = each("\n", "\r\n")
+  heading = "payee,{header.trim()},notes{ending}"
+  rows =
+    ["1", "2", "3"].map(reference => "Ann,{reference},building,payment,5,sent{ending}").join("")
+  for open in 0..=rows.size {
+    for close in open..=rows.size {
+      text = "{heading}{rows[..open]}\"{rows[open..close]}\"{rows[close..]}"
+      ledger = read_payments(text) catch _ { continue }
+      expect ledger.building == 15
+    }
+  }
+}
+
+// Few enough references and cents that repeats, and refunds of all that was paid, are common.
+type Small = Int where 1 <= it <= 6
+type Row { number: Small, is_padded: Bool, coverage: Coverage, kind: Kind, cents: Small }
+
+fn Row.payment(self) -> Payment {
+  reference: Text = if @is_padded { " {@number} " } else { "{@number}" }
+  Payment { reference, coverage: @coverage, kind: @kind, amount: Usd.units(@cents) }
+}
+
+fn net(rows: [Row], coverage: Coverage) -> Int {
+  rows
+    .filter(row => row.coverage == coverage)
+    .sum(row => if row.kind is :refund { -row.cents } else { row.cents })
+}
+
+test "payments that are built by hand match a plain model, in any order" (
+  rows: List<Row>,
+  seed: u64,
+) {
+  var payments = rows.map(row => row.payment()), rng = random.new(seed)
+  rng.shuffle(edit payments)
+  keys = rows.map(row => (row.number, row.coverage, row.kind))
+  if keys.any(key => keys.count(other => other == key) > 1) {
+    expect Ledger.new(payments) fails Discrepancy.repeated(_)
+  } else if Coverage.all.first_where(coverage => net(rows, coverage) < 0) is some(coverage) {
+    expect Ledger.new(payments) fails Discrepancy.over_refunded(coverage)
+  } else {
+    for coverage in Coverage.all {
+      expect Ledger.new(payments).already_paid(coverage).units == net(rows, coverage)
+    }
+  }
+}
