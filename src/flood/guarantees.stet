@@ -108,3 +108,19 @@ pub spec fn has_lapsed(open: [Line], closed: [Line]) -> Bool {
       and closed[at].held == 0
   }
 }
+
+// Each of a coverage's four amounts, from what its items are paid now and come to in the end.
+pub spec fn is_balance(
+  balance: Balance,
+  lines: [Line],
+  ledger: Ledger,
+  coverage: Coverage,
+) -> Bool {
+  already = ledger.already_paid(coverage).units
+  now = total_paid(lines, coverage)
+  in_the_end = now + total_held(lines, coverage)
+  balance.already_paid.units == already
+    and balance.due_now.units == max(now - already, 0)
+    and balance.still_held.units == max(in_the_end - max(now, already), 0)
+    and balance.overpaid.units == max(already - in_the_end, 0)
+}

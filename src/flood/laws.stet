@@ -136,3 +136,53 @@ pub proof fn thrift_keeps_cash_value(items: [Item], policy: Policy, tables: Tabl
       and (policy.terms(line.coverage).basis is :replacement_cost or cut == 0)
   }
 }
+
+// The whole claim's balance is the two coverages' added up, so neither offsets the other.
+pub proof fn coverages_never_offset(settlement: Settlement, ledger: Ledger) {
+  claim if settlement.balance(ledger) returns whole
+      and settlement.balance(ledger, :building) returns building
+      and settlement.balance(ledger, :contents) returns contents {
+    whole.already_paid == building.already_paid + contents.already_paid
+      and whole.due_now == building.due_now + contents.due_now
+      and whole.still_held == building.still_held + contents.still_held
+      and whole.overpaid == building.overpaid + contents.overpaid
+  }
+}
+
+// What I've been paid, what's due and what's still held, less what's overpaid, is exactly what my
+// items are paid and held. I'm never told that I was overpaid while anything is still to come.
+pub proof fn every_cent_is_in_the_balance(
+  settlement: Settlement,
+  ledger: Ledger,
+  coverage: Coverage,
+) {
+  claim if settlement.totals(coverage) returns totals
+      and settlement.balance(ledger, coverage) returns left {
+    left.already_paid + left.due_now + left.still_held - left.overpaid == totals.paid + totals.held
+      and left.due_now >= 0
+      and left.still_held >= 0
+      and left.overpaid >= 0
+      and (left.overpaid == 0 or left.due_now == left.still_held == 0)
+  }
+}
+
+// Nothing is due twice. Once more rows have paid what was due, nothing is, and what's still held
+// and overpaid haven't changed.
+pub proof fn paying_what_is_due_settles_it(
+  settlement: Settlement,
+  earlier: [Payment],
+  checks: [Payment],
+  later: [Payment],
+  coverage: Coverage,
+) {
+  require is_permutation(later, earlier + checks)
+  claim if Ledger.new(earlier) returns first
+      and Ledger.new(later) returns second
+      and settlement.balance(first, coverage) returns before
+      and settlement.balance(second, coverage) returns after
+      and net_paid(checks, coverage) == before.due_now.units {
+    after.due_now == 0
+      and after.still_held == before.still_held
+      and after.overpaid == before.overpaid
+  }
+}

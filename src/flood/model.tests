@@ -1,9 +1,10 @@
 // Compares generated claims with a plain model. The model works on totals in cents, shares nothing
 // out, and calls none of the library's rules.
 import ./damage { Item, Location, Years }
+import ./ledger { Ledger, Payment }
 import ./money { Amount, Percent, Usd }
 import ./policy { Basis, Coverage, Policy, Terms }
-import ./settlement { Refusal, Settlement, settle }
+import ./settlement { Balance, Refusal, Settlement, settle }
 import ./tables { BasementRule, Category, Limit, Tables }
 
 type Cents = Int where 0 <= it <= 3000
@@ -227,4 +228,80 @@ test "the order of the items doesn't change the totals" (drawn: World, losses: L
   world = drawn.with_limit_on_sale()
   coverage = each(Coverage.all)
   expect world.settled(losses.reversed()).totals(coverage) == world.settled(losses).totals(coverage)
+}
+
+// One check for both coverages. It has no row for one that it pays nothing.
+fn check(reference: Str, building: Usd, contents: Usd) -> List<Payment> {
+  var rows = List<Payment>()
+  for (coverage, amount) in [(Coverage.building, building), (Coverage.contents, contents)] {
+    if amount > 0 {
+      rows.push(Payment { reference, coverage, kind: :payment, amount })
+    }
+  }
+
+  rows
+}
+
+// Hands out an advance a cent at a time.
+fn balance_after(advance: Int, payable: Int, held: Int) -> [Int; 4] {
+  var due = payable, still_held = held, overpaid = 0
+  for _ in 0..advance {
+    if due > 0 { due -= 1 } else if still_held > 0 { still_held -= 1 } else { overpaid += 1 }
+  }
+
+  [advance, due, still_held, overpaid]
+}
+
+fn in_cents(balance: Balance) -> [Int; 4] {
+  [
+    balance.already_paid.units,
+    balance.due_now.units,
+    balance.still_held.units,
+    balance.overpaid.units,
+  ]
+}
+
+test "each coverage's balance matches the model, and the whole claim's adds them up" (
+  drawn: World,
+  losses: List<Loss>,
+  for_building: Cents,
+  for_contents: Cents,
+) {
+  world = drawn.with_limit_on_sale()
+  var settlement = world.settled(losses), whole = [0; 4]
+  is_closed = each(false, true)
+  if is_closed { settlement.close() }
+  ledger = Ledger.new(check("1", usd(for_building), usd(for_contents)))
+  for (coverage, advance) in [
+    (Coverage.building, for_building),
+    (Coverage.contents, for_contents),
+  ] {
+    now = world.payable(losses, coverage)
+    held = if is_closed { 0 } else { world.payable(all_finished(losses), coverage) - now }
+    expected = balance_after(advance, now, held)
+    expect in_cents(settlement.balance(ledger, coverage)) == expected
+    for at in 0..4 { whole[at] += expected[at] }
+  }
+
+  expect in_cents(settlement.balance(ledger)) == whole
+}
+
+test "a claim that's paid what's due after each repair, and at closing, is paid just once" (
+  drawn: World,
+  losses: List<Loss>,
+) {
+  world = drawn.with_limit_on_sale()
+  var progress = copy losses, payments = List<Payment>()
+  for at in 0..=losses.size {
+    var settlement = world.settled(progress)
+    if at == losses.size { settlement.close() } else { progress[at].is_finished = true }
+    ledger = Ledger.new(payments)
+    building = settlement.balance(ledger, :building).due_now
+    contents = settlement.balance(ledger, :contents).due_now
+    payments.append(check("{at}", building, contents))
+
+    totals = settlement.totals()
+    expect settlement.balance(Ledger.new(payments))
+      == Balance { already_paid: totals.paid, due_now: 0, still_held: totals.held, overpaid: 0 }
+  }
 }

@@ -1,13 +1,14 @@
 // Settles a claim. This is where a user of the library starts.
 pub module
 
-part guarantees, laws, lemmas
+part balance, guarantees, laws, lemmas
 
 import ./damage { Item }
 import ./entitlement {
   Loss, after_terms, entitlement, fits_limits, is_at_most, losses_of, only, sum_of, within,
 }
 import ./group { Group, can_be_added }
+import ./ledger { Ledger, Payment, net_paid }
 import ./line { Line, Reason, Stage }
 import ./money { Amount, Usd, nearest }
 import ./nesting { capping_first_limit, fitting_loses_nothing, more_leaves_more }

@@ -240,3 +240,17 @@ test "tables that were built by hand are checked too" {
     "ring",
   )
 }
+
+test "the largest payment is set against the largest claim without overflow" {
+  settlement = settle([lost("walls", largest, 5)], full_cover, pool())
+  totals = settlement.totals()
+  advance = Payment { reference: "1", coverage: :building, kind: :payment, amount: largest }
+  expect settlement.balance(Ledger.new([advance]))
+    == Balance { already_paid: largest, due_now: 0, still_held: 0, overpaid: 0 }
+  expect settlement.balance(Ledger.new([Payment { ..advance, coverage: :contents }])) == Balance {
+    already_paid: largest,
+    due_now: totals.paid,
+    still_held: totals.held,
+    overpaid: largest,
+  }
+}
