@@ -45,3 +45,4 @@ SPEC.md is a brief, so these are decided here until the owner says otherwise.
 - An unknown JSON field is refused. The items need each of their seven columns once, and the payments each of their four, in any order. Other columns are ignored, even if they share a name. That includes a misspelled `spent`, such as `Spent`.
 - A refund needn't have the reference of a payment. It's only compared with its coverage's total.
 - The spaces around a reference are spaces and tabs, as for any cell. Capitals and leading zeros count.
+- An option that's given twice is a wrong command line. So all of a claim's payments have to be in one file.

@@ -26,6 +26,15 @@ That prints:
     Payable now: 10,500.00
     Held until repairs are finished: 4,500.00
 
+Two options carry a claim on from there, alone or together. `--close` closes it, so that whatever is still held lapses. `--payments FILE` counts the checks that were already written. With `--payments example/payments.csv`, the last two lines give way to:
+
+              Already paid   Due now  Still held  Overpaid
+    Building      2,000.00  4,000.00    4,500.00      0.00
+    Contents      5,000.00      0.00        0.00    500.00
+    Total         7,000.00  4,000.00    4,500.00    500.00
+
+    Due now: 4,000.00
+
 It exits with 1 if it refuses what a file says, with 2 for a wrong command line or a file that can't be read, and with 3 if the statement can't be written in full.
 
 ## How a claim is settled
@@ -38,9 +47,15 @@ It exits with 1 if it refuses what a file says, with 2 for a wrong command line 
 6. **The deductible, and then the policy's limit,** are applied to the building and to the contents separately.
 7. **Closing.** With `--close`, whatever is still held for each item is disallowed as `lapsed`. No amount paid changes.
 
-When repairs are done, mark those items finished and settle again. "Payable now" is for the whole claim so far, so subtract any payment that was already made. NOTES.md has the finer rules, and the open questions.
+When repairs are done, mark those items finished and settle again. "Payable now" is for the whole claim so far, so list the earlier payments to see what's due. They change no item's line. For each coverage:
+- **Already paid** is its payments less its refunds.
+- **Due now** is what's payable now less that, or zero if that's negative.
+- **Still held** is what's held, less whatever was paid beyond what's payable now, down to zero.
+- **Overpaid** is whatever was paid beyond payable and held together.
 
-## The three files
+The coverages never offset each other, since a building check also goes to the lender. NOTES.md has the finer rules, and the open questions.
+
+## The files
 
 example/ has one of each. They have to be in UTF-8. Amounts are dollars, with no $ or commas. Amounts, ages and percentages may have two decimal places.
 
@@ -57,8 +72,14 @@ example/ has one of each. They have to be in UTF-8. Amounts are dollars, with no
 | | `repair_cost`, `replacement_cost` | Leave one empty if that can't be done. A zero is refused if the other cost is above zero. Beside an empty cell or another zero, it's a free item |
 | | `finished` | `yes` once the repair or replacement is done, and otherwise `no` |
 | | `spent` | Optional, and refused if it's there twice. What a finished item really cost, or empty for as claimed. An unfinished item with any amount here, even zero, is refused |
+| Payments (CSV) | `reference` | Such as a check's number. It can't be empty |
+| | `coverage` | `building` or `contents`. A check that covers both has a row for each |
+| | `kind` | `payment`, which includes an advance, or `refund` |
+| | `amount` | Above zero |
 
-Two stray quotes, such as ditto marks, can join two rows of the CSV into one. So a cell is refused if it has a line break and also at least as many commas as there are between the header's columns. That holds in every column, ignored ones too, and in the header. A real note of that shape has to be reworded, with fewer commas or on one line.
+The payments may have no rows, and their order doesn't matter. They're refused if two rows have the same reference, coverage and kind, if a coverage had more refunded than paid, or if their total is too large to count. References are compared exactly, without surrounding spaces.
+
+Two stray quotes, such as ditto marks, can join two rows of either CSV into one. So a cell is refused if it has a line break and also at least as many commas as there are between the header's columns. That holds in every column, ignored ones too, and in the header. A real note of that shape has to be reworded, with fewer commas or on one line.
 
 ## Using the library
 
@@ -82,6 +103,8 @@ pub fn summary(items_csv: Str, policy_json: Str, tables_json: Str) -> Text {
 ```
 
 `settlement.lines` has each item's `remedy`, `claimed`, `paid`, `held` and `cuts`, and each cut has a reason and an amount. `settlement.totals(:building)` adds up one coverage. `settlement.close()` closes a settlement that's in a `var`.
+
+For earlier payments, pool/settlement/ledger has `read_payments(text)`, and `Ledger.new(payments)` for `Payment` records that you build yourself. Both return a `Ledger`, or refuse the list. `settlement.balance(ledger)` has `already_paid`, `due_now`, `still_held` and `overpaid`, and `settlement.balance(ledger, :building)` has them for one coverage. `statement(settlement, ledger)`, in pool/settlement/statement, lays it all out.
 
 ## What's proved, and what's tested
 
@@ -115,6 +138,6 @@ Only tested, by examples and against a plain model of each item's account:
 
 Only tested, with two stray quotes at every pair of places in three whole rows: the list is refused, or keeps all its items. NOTES.md has three cases with other slips that aren't caught.
 
-Only tested, mostly by examples: which reason a refusal gives and which file it names, reading the three files, the printed statement, the exit codes and using the library from another project.
+Only tested, mostly by examples: which reason a refusal gives and which file it names, reading the files, the printed statement, the exit codes and using the library from another project.
 
 Checked at run time: that `totals` doesn't overflow, and that a record that you build yourself has no negative amount, no percentage above 100 and no item without a cost.

@@ -277,3 +277,124 @@ test "closing lapses what's held, and changes no other item" with scenarios {
     ]
   })
 }
+
+const advance: List<Str> = ["1001,building,payment,2000", "1001,contents,payment,5000"]
+
+fn write_payments(rows: [Str]) {
+  write_file("payments", "reference,coverage,kind,amount\n{rows.join("\n")}\n")
+}
+
+fn settle_with_payments() -> CommandResult {
+  run_command("tables policy items --payments payments")
+}
+
+// The Building, Contents and Total rows of the last table, and the last line.
+fn balances(options: Str = "") -> List<Text> {
+  printed("--payments payments {options}").last_items(5).filter(line => not line.is_empty())
+}
+
+test "too much for the contents doesn't lower the building's check" with scenarios {
+  with_example(() => {
+    write_payments(advance)
+    (items_table, _) = expected_statement.cut_text("Payable now")
+    ending = """
+                Already paid   Due now  Still held  Overpaid
+      Building      2,000.00  4,000.00    4,500.00      0.00
+      Contents      5,000.00      0.00        0.00    500.00
+      Total         7,000.00  4,000.00    4,500.00    500.00
+
+      Due now: 4,000.00
+
+      """
+    expect settle_with_payments() == CommandResult { stdout: items_table + ending }
+  })
+}
+
+test "an advance runs into what's held, and is overpaid if that lapses" with scenarios {
+  with_example(() => {
+    write_payments([
+      "1001,building,payment,8000", "1002,contents,refund,1000", "1002,contents,payment,1000",
+    ])
+    expect balances() == [
+      "Building 8,000.00 0.00 2,500.00 0.00",
+      "Contents 0.00 4,500.00 0.00 0.00",
+      "Total 8,000.00 4,500.00 2,500.00 0.00",
+      "Due now: 4,500.00",
+    ]
+    expect balances("--close") == [
+      "Building 8,000.00 0.00 0.00 2,000.00",
+      "Contents 0.00 4,500.00 0.00 0.00",
+      "Total 8,000.00 4,500.00 0.00 2,000.00",
+      "Due now: 4,500.00",
+    ]
+  })
+}
+
+test "with no payments listed, all that's payable is due" with scenarios {
+  with_example(() => {
+    write_payments([])
+    expect balances()[2..] == ["Total 0.00 10,500.00 4,500.00 0.00", "Due now: 10,500.00"]
+  })
+}
+
+test "a claim is carried from its advance to its last check" with scenarios {
+  with_example(() => {
+    finished = items_csv
+      .replace("finished\n", "finished,spent\n")
+      .replace(",yes\n", ",yes,\n")
+      .replace("5200,4000,no", "5200,4000,yes,4100")
+      .replace("14000,no", "14000,yes,7000")
+      .replace(",no\n", ",yes,\n")
+    write_file("items", finished)
+    var rows = copy advance
+    rows.extend(["1002,building,payment,4000", "R1,contents,refund,500"])
+    write_payments(rows)
+    expect balances()[..2]
+      == ["Building 6,000.00 2,250.00 0.00 0.00", "Contents 4,500.00 0.00 0.00 0.00"]
+
+    rows.push("1003,building,payment,2250")
+    write_payments(rows)
+    expect balances()[2..] == ["Total 12,750.00 0.00 0.00 0.00", "Due now: 0.00"]
+  })
+}
+
+fn expect_refusal(rows: [Str], problem: Str) {
+  write_payments(rows)
+  expect settle_with_payments() == refused("payments: {problem}")
+}
+
+test "bad payments are refused, with the line if one row is at fault" with scenarios {
+  with_example(() => {
+    expect_refusal(
+      ["1001,building,payment,2000", "1001,building,payment,300"],
+      "an earlier row has the same reference, coverage and kind, on line 3",
+    )
+    expect_refusal(["1001,building,payment,0"], "amount: must be above zero, on line 2")
+    expect_refusal([",building,payment,5"], "reference: can't be empty, on line 2")
+    expect_refusal(
+      ["1001,garage,payment,5"],
+      "coverage: must be one of the allowed values (building, contents), on line 2",
+    )
+    expect_refusal(
+      ["1001,building,payment,2000", "R1,contents,refund,0.01"],
+      "more was refunded than paid for the contents",
+    )
+    expect_refusal(
+      ["A,building,payment,92233720368547758.07", "B,contents,payment,0.01"],
+      "the payments add up to more than can be counted",
+    )
+    expect_refusal(
+      [`"1001,building,payment,2000`, `1002",building,payment,300`],
+      "a stray quote may have joined rows, since a cell has a line break and a row's worth of commas, on line 2",
+    )
+  })
+}
+
+test "a payments file that can't be read, or a second one, exits with 2" with scenarios {
+  with_example(() => {
+    expect settle_with_payments()
+      == CommandResult { exit_code: 2, stderr: "flood: payments: no such file or folder\n" }
+    write_payments(advance)
+    expect run_command("tables policy items --payments payments --payments payments").exit_code == 2
+  })
+}

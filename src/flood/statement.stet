@@ -2,11 +2,13 @@
 pub module
 
 import unicode
+import ./ledger { Ledger }
 import ./line { Line, Reason }
 import ./money { Usd }
-import ./settlement { Settlement, Totals }
+import ./settlement { Balance, Settlement, Totals }
 
-pub fn statement(settlement: Settlement) -> Text {
+// With a ledger, it ends with what's left to pay after those earlier payments.
+pub fn statement(settlement: Settlement, ledger: Ledger? = none) -> Text {
   var rows: List<List<Text>> = [
     ["#", "Item", "Remedy", "Claimed", "Paid", "Held", "Disallowed", "Why"],
   ]
@@ -18,9 +20,31 @@ pub fn statement(settlement: Settlement) -> Text {
   rows.push(totals_row("Contents", settlement.totals(:contents)))
   rows.push(totals_row("Total", whole))
 
+  ending = if ledger is some(earlier) {
+    whats_due(settlement, earlier)
+  } else {
+    whats_payable(whole)
+  }
+
   unicode.format_table(rows, [:right, :left, :left, :right, :right, :right, :right, :left])
-    + "\nPayable now: {dollars(whole.paid)}\n"
-    + "Held until repairs are finished: {dollars(whole.held)}\n"
+    + "\n{ending}"
+}
+
+fn whats_payable(whole: Totals) -> Text {
+  "Payable now: {dollars(whole.paid)}\nHeld until repairs are finished: {dollars(whole.held)}\n"
+}
+
+fn whats_due(settlement: Settlement, ledger: Ledger) -> Text {
+  whole = settlement.balance(ledger)
+  rows: List<List<Text>> = [
+    ["", "Already paid", "Due now", "Still held", "Overpaid"],
+    balance_row("Building", settlement.balance(ledger, :building)),
+    balance_row("Contents", settlement.balance(ledger, :contents)),
+    balance_row("Total", whole),
+  ]
+
+  unicode.format_table(rows, [:left, :right, :right, :right, :right])
+    + "\nDue now: {dollars(whole.due_now)}\n"
 }
 
 fn item_row(number: Int, line: Line) -> List<Text> {
@@ -45,6 +69,16 @@ fn totals_row(title: Str, totals: Totals) -> List<Text> {
     dollars(totals.paid),
     dollars(totals.held),
     dollars(totals.disallowed),
+  ]
+}
+
+fn balance_row(title: Str, balance: Balance) -> List<Text> {
+  [
+    title,
+    dollars(balance.already_paid),
+    dollars(balance.due_now),
+    dollars(balance.still_held),
+    dollars(balance.overpaid),
   ]
 }
 
