@@ -1,5 +1,6 @@
 #!/bin/sh
-# Settles 100,000 items under three nested limits with the built program, $PROGRAM.
+# Settles 100,000 items under three nested limits with the built program, $PROGRAM. Then closes
+# the claim, with what was spent and 100,000 earlier payments.
 set -eu
 
 cat > tables.json <<'END'
@@ -45,3 +46,30 @@ Held until repairs are finished: 901,234.56
 END
 tail -n 2 statement.txt | diff expected -
 test "$(grep -cE '^ *[0-9]+  ' statement.txt)" = 100000
+
+# The repaired walls are finished, and each cost 10 less than was claimed, which is half of its wear.
+sed -e '1s/$/,spent/' -e '2,$s/$/,/' -e 's/150,no,$/150,yes,90/' items.csv > finished.csv
+awk 'BEGIN {
+  print "reference,coverage,kind,amount"
+  for (i = 1; i <= 25000; i++) {
+    print i ",building,refund,1"
+    print i ",building,payment,101"
+    print i ",contents,payment,0.50"
+    print i ",contents,refund,0.25"
+  }
+}' > payments.csv
+
+"$PROGRAM" tables.json policy.json finished.csv --payments payments.csv --close > statement.txt
+
+# The building is paid 250,000 more than before, and the other walls' wear lapses.
+cat > expected <<'END'
+          Already paid       Due now  Still held  Overpaid
+Building  2,500,000.00  1,748,765.44        0.00      0.00
+Contents      6,250.00          0.00        0.00    249.99
+Total     2,506,250.00  1,748,765.44        0.00    249.99
+
+Due now: 1,748,765.44
+END
+tail -n 6 statement.txt | diff expected -
+test "$(grep -c 'not spent 10.00' statement.txt)" = 25000
+test "$(grep -c 'lapsed 20.00' statement.txt)" = 25000

@@ -10,8 +10,9 @@ stet add "$project/src/flood" pool/settlement
 cp "$project"/example/* src/
 
 cat > src/main.stet <<'END'
-import pool/settlement { Refusal, Totals, settle }
+import pool/settlement { Balance, Refusal, Totals, settle }
 import pool/settlement/damage { Item, read_items }
+import pool/settlement/ledger { Discrepancy, Ledger, Payment, read_payments }
 import pool/settlement/line { Cut }
 import pool/settlement/money { Amount }
 import pool/settlement/policy { Policy, Terms, read_policy }
@@ -19,6 +20,7 @@ import pool/settlement/statement { statement }
 import pool/settlement/tables { Category, Flaw, Limit, Tables, read_tables }
 
 const items_csv: Str = embed "items.csv"
+const payments_csv: Str = embed "payments.csv"
 const policy_json: Str = embed "policy.json"
 const tables_json: Str = embed "tables.json"
 const expected_statement: Str = embed "statement.txt"
@@ -63,6 +65,29 @@ test "records can be built by hand, and each line can be read" {
     Cut { reason: :deductible, amount: 100 },
   ]
   expect settled.totals(:contents) == Totals { claimed: 1000, paid: 600, held: 100, disallowed: 300 }
+}
+
+test "a claim is carried from its advance to closing" {
+  var settled = settle(read_items(items_csv), read_policy(policy_json), read_tables(tables_json))
+  ledger = read_payments(payments_csv)
+  expect settled.balance(ledger)
+    == Balance { already_paid: 7000, due_now: 4000, still_held: 4500, overpaid: 500 }
+  expect statement(settled, ledger).ends_with("\nDue now: 4,000.00\n")
+  settled.close()
+  expect settled.balance(ledger, :building).still_held == 0
+  expect settled.lines[1].cuts.last() == Cut { reason: :lapsed, amount: 1500 }
+}
+
+test "spending and payments can be built by hand" {
+  ring = Item { ..lost("rings"), is_finished: true, spent: 750 }
+  settled = settle([ring], cover, limit_on("rings"))
+  expect settled.lines[0].cuts[0] == Cut { reason: :not_spent, amount: 250 }
+
+  advance = Payment { reference: "1001", coverage: :contents, kind: :payment, amount: 600 }
+  expect settled.balance(Ledger.new([advance])).due_now == 50
+  expect Ledger.new([advance, advance]) fails Discrepancy.repeated(2)
+  expect "{Discrepancy.repeated(2)}"
+    == "payment 2 has the same reference, coverage and kind as an earlier one"
 }
 
 fn refusal(item: Item, pool: Tables) -> Text {
