@@ -73,17 +73,26 @@ pub fn Ledger.already_paid(self, coverage: Coverage) -> Amount {
   }
 }
 
-// One check may cover both coverages, and a refund may have its payment's reference.
 fn check_repeats(payments: [Payment]) {
   claim succeeds == are_distinct(payments)
 
   var seen = Set<(Text, Coverage, Kind)>()
   for at, payment in payments {
-    key = (Text(without_spaces(payment.reference)), payment.coverage, payment.kind)
+    invariant every done in payments[..at] { seen.has(done.key()) }
+    invariant every key in seen {
+      any done in 0..at { payments[done].key() == key }
+    }
+
+    invariant are_distinct(payments[..at])
+
+    key = payment.key()
     if seen.has(key) { fail Discrepancy.repeated(at + 1) }
     seen.add(key)
   }
 }
+
+// One check may cover both coverages, and a refund may have its payment's reference.
+fn Payment.key(self) -> (Text, Coverage, Kind) { (without_spaces(@reference), @coverage, @kind) }
 
 fn without_spaces(reference: Str) -> Str { reference.trim_chars(spaces) }
 
