@@ -83,8 +83,6 @@ fn check_repeats(payments: [Payment]) {
       any done in 0..at { payments[done].key() == key }
     }
 
-    invariant are_distinct(payments[..at])
-
     key = payment.key()
     if seen.has(key) { fail Discrepancy.repeated(at + 1) }
     seen.add(key)

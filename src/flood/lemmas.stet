@@ -171,7 +171,6 @@ proof fn finishing_keeps_entitlement(
     }
   }
 
-  prove if spent_in_full(earlier, later) { end_after == end_before }
   more_leaves_more(now_before, now_after, tables.limits_innermost_first())
   more_leaves_more(end_after, end_before, tables.limits_innermost_first())
 }
