@@ -3,7 +3,7 @@
 ## Open questions
 SPEC.md is a brief, so these are decided here until the owner says otherwise.
 - **Is a repair paid if it's marked finished after the claim was closed?** Taken as yes, since each run stands alone and nothing records a closing. It pays at most what had lapsed.
-- **Do refunds count in the payments' total that may be too large?** Taken as no. That total is of the `payment` rows of both coverages, and refunds are neither added to it nor taken off.
+- **Do refunds count in the payments' total that may be too large?** Taken as no. That total is of the `payment` rows of both coverages, and refunds are neither added to it nor taken off. If listing a check takes it over the limit, the list is refused, even though that check was due.
 
 ## Rules that must always hold
 1. Every cent that I claim for an item is paid, held back or disallowed, and none of those is negative.
@@ -13,7 +13,7 @@ SPEC.md is a brief, so these are decided here until the owner says otherwise.
 5. Nothing is paid or held for a basement item that the pool excludes.
 6. When all my repairs are finished, I get exactly what was held back, if my claim is open and no newly finished item cost less than was claimed. Otherwise I get at most that.
 7. Wear, the basement rule, underinsurance and the limits take no more from me than they have to.
-8. Once its files are read, my claim is settled unless the tables are unsound, my building limit is above the most that the pool sells, an item's category is unknown or the total is too large to count. Reading refuses a bad `spent` or bad payments only for the causes in README.md.
+8. Once its files are read, my claim is settled unless the tables are unsound, my building limit is above the most that the pool sells, an item's category is unknown or the total is too large to count. What I spent, and my earlier payments, are checked as they're read, and refused only for the causes in README.md.
 9. What's paid and held for my building is never more than the most that the pool sells.
 10. A row of my list that has a cost above zero is never claimed at zero.
 11. One pair of stray quotes, in rows that have all their cells, never joins two of my items or payments into one. A row can still be lost with no warning in these three cases, which the owner has accepted.
