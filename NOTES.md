@@ -2,8 +2,7 @@
 
 ## Open questions
 SPEC.md is a brief, so these are decided here until the owner says otherwise.
-- **Is a repair paid if it's marked finished after the claim was closed?** Taken as yes, since each run stands alone and nothing records a closing. It pays at most what had lapsed.
-- **Do refunds count in the payments' total that may be too large?** Taken as no. That total is of the `payment` rows of both coverages, and refunds are neither added to it nor taken off. If listing a check takes it over the limit, the list is refused, even though that check was due.
+- **Is anything `not spent` on a finished item whose wear is within the waiver?** Taken as no. Its wear was payable before it was finished, so that cut would lower what's payable now, against rule 13. With a waiver of 100, a lamp that's claimed at 200, with 100 of wear, keeps all 200 even if it cost 120. Each run stands alone, so that goes for an item that's finished when it's first listed, too. It costs the pool at most the waiver for each item.
 
 ## Rules that must always hold
 1. Every cent that I claim for an item is paid, held back or disallowed, and none of those is negative.
@@ -26,21 +25,27 @@ SPEC.md is a brief, so these are decided here until the owner says otherwise.
 15. For each coverage, what I've already been paid, what's due now and what's still held, less what's overpaid, is exactly what my items are paid and held.
 16. Once what's due is paid and listed, settling the same items again leaves nothing due, and no more overpaid than before.
 17. A payment changes no item's line, and nothing under the other coverage. The payments' order doesn't matter.
+18. Nothing is held for an item whose wear is no more than the pool's waiver.
+19. Under either coverage, what's payable now with a waiver is never less than it is without one.
 
 ## Other rules
 - Underinsurance reduces building items only.
 - An item's amount claimed is the cost of the remedy that's chosen. Its share of a deductible counts as disallowed.
 - A deductible comes after the category limits and before the policy's limit. So a large enough loss is paid the policy's whole limit, but a claim for one category alone is paid at most that category's limit less the deductible.
 - Repairs wear as replacements do, and what's held is the wear. Where the policy covers actual cash value, wear is disallowed and nothing is held.
-- A limit comes out of what's held first, and a deductible out of what's paid now first. So a coverage's payment now is what it would be if unfinished items were insured at cash value.
+- The waiver is compared with each item's own wear, rounded to the cent, before the basement rule or any later cut. A cent more, and all of that wear is held. Wear at actual cash value is never waived.
+- A limit comes out of what's held first, and a deductible out of what's paid now first. So a coverage's payment now is what it would be if unfinished items were insured at cash value, apart from those whose wear is waived.
 - Items share a limit's cut or a deductible in proportion to the amounts that it comes out of. Odd cents go to the largest remainders, and then to the earlier item.
 - Two limits on the same categories are applied in the order that the tables list them.
 - What's held is a promise for each coverage's total, as in rule 6, and not for each item. Finishing one item can shift the items' shares of a deductible or a limit, so it may release nothing, but it never lowers the total that's payable now.
+- Waived wear shares in a deductible or a limit like any money that's payable now. So a waiver can lower what another item is paid now, though never its coverage's total.
+- Nothing records a closing. A repair that's marked finished afterwards is paid on the next run, up to what had lapsed.
 - Wear, the required insurance and each item's underinsurance are rounded to the nearest cent, with half a cent rounding up.
 - A policy has to list both coverages. For one that wasn't bought, write a limit of 0.
 - The tables are refused if two limits overlap without nesting, if a limit has both building and contents categories, or if it lists a category that doesn't exist.
 - A zero beside a real cost is only refused when a list is read. In an `Item` that a caller builds, it's a free remedy, since `none` says that it can't be done.
 - One bad item refuses the whole claim, and so does a total cost above $92,233,720,368,547,758.07. The same goes for one bad payment, and for the payments' total.
+- The payments' total is of the `payment` rows of both coverages, and refunds are neither added to it nor taken off. If listing a check takes it over the limit, the list is refused, even though that check was due.
 - In README.md's rule on stray quotes, a line break is an LF or a CR, even one by itself. The header's ignored and unnamed columns count towards its commas.
 - An unknown JSON field is refused. The items need each of their seven columns once, and the payments each of their four, in any order. Other columns are ignored, even if they share a name. That includes a misspelled `spent`, such as `Spent`.
 - A refund needn't have the reference of a payment. It's only compared with its coverage's total.
