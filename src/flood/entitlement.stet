@@ -38,7 +38,8 @@ pub spec fn losses_of(
     category: item.category,
     cents: if tables.categories.get(item.category) is some(category)
         and category.coverage == coverage {
-      worth(item, category, policy, insurance_needed(policy, tables), stage)
+      waiver = tables.holdback_waived_up_to.units
+      worth(item, category, policy, insurance_needed(policy, tables), waiver, stage)
     } else {
       0
     },

@@ -30,6 +30,12 @@ fn drawn_case(seed: u64, most: Int) -> Case {
 
   var items = List<Item>()
   for _ in 0..drawing.rng.below(13) { items.push(drawing.item(tables.categories.keys())) }
+
+  // Half of the pools have a waiver, which is low enough that some wear is still held.
+  if drawing.is_heads() {
+    tables.holdback_waived_up_to = Usd.units(drawing.up_to(most / 4))
+  }
+
   Case { items, policy, tables }
 }
 
@@ -160,12 +166,13 @@ fn Case.alone(self, item: Item) -> Account {
     rounded(cost * item.age_years.units * category.wear_percent_per_year.units, 1_000_000),
     rounded(cost * category.max_wear_percent.units, 10_000),
   )
+  holdback = if wear > cents(@tables.holdback_waived_up_to) { wear } else { 0 }
   if @terms(category.coverage).basis is :actual_cash_value {
     account.lower_to(:wear, cost - wear, 0)
   } else if not item.is_finished {
-    account.lower_to(:wear, cost - wear, wear)
+    account.lower_to(:wear, cost - holdback, holdback)
   } else if item.spent is some(spent) {
-    account.lower_to(:not_spent, cents(spent).clamp(cost - wear, cost), 0)
+    account.lower_to(:not_spent, cents(spent).clamp(cost - holdback, cost), 0)
   }
 
   if item.location is :basement and category.in_basement is not :covered {

@@ -167,7 +167,8 @@ proof fn finishing_keeps_entitlement(
   } by {
     if later[at] != earlier[at] and tables.categories.get(earlier[at].category) is some(category) {
       needed = insurance_needed(policy, tables)
-      finishing_keeps_worth(earlier[at], later[at], category, policy, needed)
+      waiver = tables.holdback_waived_up_to.units
+      finishing_keeps_worth(earlier[at], later[at], category, policy, needed, waiver)
     }
   }
 

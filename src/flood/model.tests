@@ -35,6 +35,7 @@ type Cover { limit: LargeCents, deductible: Cents, basis: Basis }
 type World {
   building_value: LargeCents,
   most_sold: LargeCents?,
+  waiver: Cents?,
   building: Cover,
   contents: Cover,
   basement_furnace: Cents,
@@ -75,6 +76,7 @@ fn World.tables(self) -> Tables {
   Tables {
     insurance_to_value_percent: 80,
     max_building_limit: @most_sold.map(cents => usd(cents)),
+    holdback_waived_up_to: usd(@waiver else 0),
     categories,
     limits: [
       limit_on([:rings, :furs], @worn_limit),
@@ -128,10 +130,12 @@ fn World.worth(self, loss: Loss) -> Int {
   var cents = loss.claimed()
   wear = rounded(cents * min(loss.age * loss.kind.wear_per_year, loss.kind.max_wear * 10), 1000)
   basis = if is_building { @building.basis } else { @contents.basis }
+  is_waived = basis is :replacement_cost and @waiver is some(most) and wear <= most
+  withheld = if is_waived { 0 } else { wear }
   if basis is :actual_cash_value or not loss.is_finished {
-    cents -= wear
+    cents -= withheld
   } else {
-    cents -= min(loss.shortfall(), wear)
+    cents -= min(loss.shortfall(), withheld)
   }
 
   if loss.location is :basement {

@@ -113,24 +113,33 @@ fn assess_all(items: [Item], policy: Policy, tables: Tables) -> List<Line> {
   for at, item in items {
     category =
       tables.categories.get(item.category) else fail Refusal.unknown_category(at + 1, item.category)
-    lines.push(assess(item, category, policy, required_insurance))
+    lines.push(assess(item, category, policy, required_insurance, tables.holdback_waived_up_to))
   }
 
   lines
 }
 
 // Applies the rules that concern one item alone.
-fn assess(item: Item, category: Category, policy: Policy, required_insurance: Amount) -> Line {
+fn assess(
+  item: Item,
+  category: Category,
+  policy: Policy,
+  required_insurance: Amount,
+  waiver: Amount,
+) -> Line {
   claim result.item == item and fits_category(result, category) and is_before_terms(result)
-  claim is_assessed(result, category, policy, required_insurance.units)
-  claim result.paid.units == worth(item, category, policy, required_insurance.units, :now)
+  claim is_assessed(result, category, policy, required_insurance.units, waiver.units)
+  claim result.paid.units
+    == worth(item, category, policy, required_insurance.units, waiver.units, :now)
   claim result.allowed_cents()
-    == worth(item, category, policy, required_insurance.units, :in_the_end)
+    == worth(item, category, policy, required_insurance.units, waiver.units, :in_the_end)
 
   var line = Line.new(item, category.coverage)
   wear = category.wear(line.claimed, item.age_years)
   match policy.terms(category.coverage).basis {
     :actual_cash_value => line.disallow(:wear, wear, 0)
+    // Small wear is paid at once. Finishing never lowers a payment, so it's kept whatever is spent.
+    :replacement_cost if wear <= waiver => {}
     :replacement_cost => if not item.is_finished {
       line.hold(wear)
     } else if item.spent is some(spent) and spent < line.claimed {

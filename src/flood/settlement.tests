@@ -56,6 +56,33 @@ test "a repaired item claims, and wears on, the cost of its repair" {
   expect (line.remedy, line.claimed, line.paid, line.held) == (:repair, 400, 280, 120)
 }
 
+fn waiving(amount: Amount) -> Tables { Tables { ..pool(), holdback_waived_up_to: amount } }
+
+test "wear up to the waiver is paid at once, and with a cent more it's all held" {
+  category = each("walls", "furniture")
+  items = [lost(category, 200, 5), lost(category, 200.02, 5), lost(category, 1000, 1)]
+  expect outcome(items, full_cover, waiving(100))
+    == ["200.00 + 0.00", "100.01 + 100.01", "1000.00 + 0.00"]
+}
+
+test "wear is rounded to the cent before it's compared with the waiver" {
+  expect outcome([lost("walls", 1000.04, 1), lost("walls", 1000.05, 1)], full_cover, waiving(100))
+    == ["1000.04 + 0.00", "900.04 + 100.01"]
+}
+
+test "at cash value, no wear is waived" {
+  policy = Policy { ..full_cover, contents: Terms { ..ample, basis: :actual_cash_value } }
+  expect outcome([lost("furniture", 0.10, 1)], policy, waiving(largest))
+    == ["0.09 + 0.00, wear 0.01"]
+}
+
+test "waived wear isn't taken back if the item is finished for less" {
+  costs: List<Amount> = [200, 200.02]
+  items = costs.map(cost => Item { ..lost("furniture", cost, 5), is_finished: true, spent: 120 })
+  expect outcome(items, full_cover, waiving(100))
+    == ["200.00 + 0.00", "120.00 + 0.00, not_spent 80.02"]
+}
+
 test "totals are by coverage, or for the whole claim" {
   policy = Policy { ..full_cover, contents: Terms { ..ample, basis: :actual_cash_value } }
   settlement = settle([lost("walls", 1000, 3), lost("furniture", 50, 1)], policy, pool())

@@ -23,6 +23,7 @@ pub data Limit { name: Text, amount: Amount, categories: Set<Text> }
 pub data Tables is Json {
   insurance_to_value_percent: Percent,  // How much of a building's value has to be insured.
   max_building_limit: Amount? = none,   // The most building insurance that the pool sells.
+  holdback_waived_up_to: Amount = 0,    // The most wear on one item that's paid at once.
   categories: Map<Text, Category>,
   limits: List<Limit> = [],
 }

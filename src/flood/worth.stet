@@ -21,16 +21,29 @@ pub spec fn cash_value(item: Item, category: Category) -> Int {
   cost - nearest(cost * min(by_age, category.max_wear_percent.units * 100), 1_000_000)
 }
 
-// Wear is only ever paid at replacement cost, and then only once the item is finished.
-pub spec fn after_wear(item: Item, category: Category, policy: Policy, stage: Stage) -> Int {
+pub spec fn has_small_wear(item: Item, category: Category, waiver: Int) -> Bool {
+  lowest_estimate(item) - cash_value(item, category) <= waiver
+}
+
+// Wear is only ever paid at replacement cost, and then only if it's small or the item is finished.
+pub spec fn after_wear(
+  item: Item,
+  category: Category,
+  policy: Policy,
+  waiver: Int,
+  stage: Stage,
+) -> Int {
   cost = lowest_estimate(item)
   terms = if category.coverage is :building { policy.building } else { policy.contents }
-  if terms.basis is :replacement_cost and (item.is_finished or stage is :in_the_end) { return cost }
+  is_due = has_small_wear(item, category, waiver) or item.is_finished or stage is :in_the_end
+  if terms.basis is :replacement_cost and is_due { return cost }
   cash_value(item, category)
 }
 
-// An item gets no more than was spent on it, except that it always keeps its cash value.
-pub spec fn after_spending(item: Item, category: Category, cents: Int) -> Int {
+// An item gets no more than was spent on it, except that it always keeps its cash value, and any
+// wear that was paid at once.
+pub spec fn after_spending(item: Item, category: Category, waiver: Int, cents: Int) -> Int {
+  if has_small_wear(item, category, waiver) { return cents }
   spent = item.spent else return cents
   min(cents, max(spent.units, cash_value(item, category)))
 }
@@ -55,10 +68,11 @@ pub spec fn worth(
   category: Category,
   policy: Policy,
   needed: Int,
+  waiver: Int,
   stage: Stage,
 ) -> Int {
-  worn = after_wear(item, category, policy, stage)
-  restricted = after_basement(item, category, after_spending(item, category, worn))
+  worn = after_wear(item, category, policy, waiver, stage)
+  restricted = after_basement(item, category, after_spending(item, category, waiver, worn))
   insured = policy.building.limit.units
   if category.coverage is :contents or insured >= needed { return restricted }
   nearest(restricted * insured, needed)
@@ -80,12 +94,13 @@ pub proof fn finishing_keeps_worth(
   category: Category,
   policy: Policy,
   needed: Int,
+  waiver: Int,
 ) {
   require is_newly_finished(earlier, later)
 
-  spec promised = worth(earlier, category, policy, needed, :in_the_end)
-  spec finished = worth(later, category, policy, needed, :in_the_end)
-  claim worth(later, category, policy, needed, :now) == finished
-  claim worth(earlier, category, policy, needed, :now) <= finished <= promised
+  spec promised = worth(earlier, category, policy, needed, waiver, :in_the_end)
+  spec finished = worth(later, category, policy, needed, waiver, :in_the_end)
+  claim worth(later, category, policy, needed, waiver, :now) == finished
+  claim worth(earlier, category, policy, needed, waiver, :now) <= finished <= promised
   claim cost_less_than_claimed(later) or finished == promised
 }
