@@ -398,3 +398,124 @@ test "a payments file that can't be read, or a second one, exits with 2" with sc
     expect run_command("tables policy items --payments payments --payments payments").exit_code == 2
   })
 }
+
+fn write_waiver(amount: Str) {
+  field = "\"holdback_waived_up_to\": {amount}, "
+  write_file("tables", tables_json.replace(`"limits"`, field + `"limits"`))
+}
+
+fn write_contents_at_replacement_cost(rows: [Str], more_columns: Str = "") {
+  write_file("policy", policy_json.replace("actual_cash_value", "replacement_cost"))
+  write_items(rows, more_columns)
+}
+
+fn expect_ending(payable: Str, held: Str, options: Str = "") {
+  expect printed(options).last_items(2)
+    == ["Payable now: {payable}", "Held until repairs are finished: {held}"]
+}
+
+test "a waiver of just the furnace's wear pays it now, and none at cash value" with scenarios {
+  with_example(() => {
+    without = printed()
+    write_waiver("2000")
+    waived = printed()
+    expect waived[1..5] == [
+      "1 Pumping out repair 2,000.00 1,250.00 0.00 750.00 underinsurance 500.00; deductible 250.00",
+      "2 Furnace replace 4,000.00 2,500.00 0.00 1,500.00 underinsurance 1,000.00; deductible 500.00",
+      "3 Hall walls repair 10,000.00 3,750.00 3,000.00 3,250.00 underinsurance 2,500.00; deductible 750.00",
+      "4 Den walls replace 3,000.00 0.00 0.00 3,000.00 basement 3,000.00",
+    ]
+    expect waived[5..9] == without[5..9]
+    expect_ending("12,000.00", "3,000.00")
+  })
+}
+
+test "a waiver of 0, or of a cent less than the furnace's wear, changes nothing" with scenarios {
+  amount = each("1999.99", "0")
+  with_example(() => {
+    write_waiver(amount)
+    expect settle_files() == CommandResult { stdout: expected_statement }
+  })
+}
+
+test "each item's wear is compared with the waiver alone" with scenarios {
+  with_example(() => {
+    write_contents_at_replacement_cost([
+      "Lamp,furniture,ground_floor,5,,200,no",
+      "Chair,furniture,ground_floor,5,,200.02,no",
+      "Rug,furniture,ground_floor,1,,1000,no",
+    ])
+    expect_ending("600.01", "300.01")
+    write_waiver("100")
+    expect printed()[1..4] == [
+      "1 Lamp replace 200.00 123.08 0.00 76.92 deductible 76.92",
+      "2 Chair replace 200.02 61.54 100.01 38.47 deductible 38.47",
+      "3 Rug replace 1,000.00 615.39 0.00 384.61 deductible 384.61",
+    ]
+    expect_ending("800.01", "100.01")
+  })
+}
+
+test "wear is compared with the waiver before the basement rule" with scenarios {
+  with_example(() => {
+    write_contents_at_replacement_cost([
+      "Freezer,appliances,basement,2,,550,no",
+      "Sofa,furniture,ground_floor,0,,1500,no",
+    ])
+    write_waiver("100")
+    expect printed()[1]
+      == "1 Freezer replace 550.00 326.60 60.00 163.40 basement 50.00; deductible 113.40"
+    write_waiver("110")
+    expect printed()[1]
+      == "1 Freezer replace 550.00 375.00 0.00 175.00 basement 50.00; deductible 125.00"
+    expect_ending("1,500.00", "0.00")
+  })
+}
+
+test "waived wear helps to meet the deductible" with scenarios {
+  with_example(() => {
+    write_contents_at_replacement_cost([
+      "Lamp,furniture,ground_floor,5,,200,no",
+      "Shelf,furniture,ground_floor,5,,700,no",
+    ])
+    expect_ending("0.00", "400.00")
+    write_waiver("100")
+    expect printed()[1..3] == [
+      "1 Lamp replace 200.00 18.18 0.00 181.82 deductible 181.82",
+      "2 Shelf replace 700.00 31.82 350.00 318.18 deductible 318.18",
+    ]
+    expect_ending("50.00", "350.00")
+  })
+}
+
+test "waived wear doesn't lapse, and is due on top of earlier payments" with scenarios {
+  with_example(() => {
+    write_waiver("2000")
+    expect printed("--close").filter(line => line.contains("lapsed")) == [
+      "3 Hall walls repair 10,000.00 3,750.00 0.00 6,250.00 underinsurance 2,500.00; deductible 750.00; lapsed 3,000.00",
+    ]
+    expect_ending("12,000.00", "0.00", "--close")
+    write_payments(["1001,building,payment,6000", "1001,contents,payment,4500"])
+    expect balances()[2..] == ["Total 10,500.00 1,500.00 3,000.00 0.00", "Due now: 1,500.00"]
+  })
+}
+
+test "a waived item that's paid, and then finished for less, isn't overpaid" with scenarios {
+  progress = each("no,", "yes,1200", "yes,0")
+  with_example(() => {
+    write_waiver("1000")
+    write_contents_at_replacement_cost(["Sofa,furniture,ground_floor,5,,2000,{progress}"], ",spent")
+    write_payments(["1001,contents,payment,1500"])
+    expect balances()[2..] == ["Total 1,500.00 0.00 0.00 0.00", "Due now: 0.00"]
+  })
+}
+
+test "a waiver that's negative, or has a fraction of a cent, is refused" with scenarios {
+  with_example(() => {
+    write_waiver("-1")
+    expect settle_files() == refused(`tables: "holdback_waived_up_to": can't be negative`)
+    write_waiver("100.005")
+    expect settle_files()
+      == refused(`tables: "holdback_waived_up_to": must have at most 2 digits after the point`)
+  })
+}
