@@ -137,6 +137,58 @@ pub proof fn thrift_keeps_cash_value(items: [Item], policy: Policy, tables: Tabl
   }
 }
 
+// Nothing is held for an item whose wear is within the pool's waiver, and none of it is disallowed
+// as not spent. At cash value, it's disallowed as wear all the same.
+pub proof fn small_wear_is_never_held(items: [Item], policy: Policy, tables: Tables, at: Int) {
+  require 0 <= at < items.size
+  claim if settle(items, policy, tables) returns settlement
+      and tables.categories.get(items[at].category) is some(category) {
+    line = settlement.lines[at]
+    wear = line.claimed.units - cash_value(items[at], category)
+    is_at_cash_value = policy.terms(line.coverage).basis is :actual_cash_value
+    (wear > tables.holdback_waived_up_to.units
+        or (line.held == 0 and line.cut_for(:not_spent) == 0))
+      and line.cut_for(:wear) == if is_at_cash_value { wear } else { 0 }
+  }
+}
+
+// A waiver, or a larger one, never lowers what's payable now or in the end. It only pays sooner,
+// and no more, unless an item cost less than was claimed. This holds for each coverage, and for the
+// whole claim.
+pub proof fn waiving_never_lowers_what_is_payable(
+  items: [Item],
+  policy: Policy,
+  strict: Tables,
+  lenient: Tables,
+  coverage: Coverage?,
+) {
+  require waives_more(strict, lenient)
+  claim can_be_settled(items, policy, lenient) == can_be_settled(items, policy, strict)
+  claim if settle(items, policy, strict) returns first
+      and settle(items, policy, lenient) returns second
+      and first.totals(coverage) returns before
+      and second.totals(coverage) returns after {
+    after.paid >= before.paid
+      and after.paid + after.held >= before.paid + before.held
+      and (after.paid + after.held == before.paid + before.held
+        or any item in items { cost_less_than_claimed(item) })
+  }
+
+  waiving_keeps_entitlement(items, policy, strict, lenient, :building)
+  waiving_keeps_entitlement(items, policy, strict, lenient, :contents)
+  if settle(items, policy, strict) returns first and settle(items, policy, lenient) returns second {
+    totals_match_stages(first.lines, coverage)
+    totals_match_stages(second.lines, coverage)
+  }
+}
+
+// The same tables, except that the waiver may be larger.
+pub spec fn waives_more(strict: Tables, lenient: Tables) -> Bool {
+  waiver = lenient.holdback_waived_up_to
+  waiver >= strict.holdback_waived_up_to
+    and identical(lenient, Tables { ..strict, holdback_waived_up_to: waiver })
+}
+
 // The whole claim's balance is the two coverages' added up, so neither offsets the other.
 pub proof fn coverages_never_offset(settlement: Settlement, ledger: Ledger) {
   claim if settlement.balance(ledger) returns whole

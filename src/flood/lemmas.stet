@@ -175,3 +175,44 @@ proof fn finishing_keeps_entitlement(
   more_leaves_more(now_before, now_after, tables.limits_innermost_first())
   more_leaves_more(end_after, end_before, tables.limits_innermost_first())
 }
+
+proof fn waiving_keeps_entitlement(
+  items: [Item],
+  policy: Policy,
+  strict: Tables,
+  lenient: Tables,
+  coverage: Coverage,
+) {
+  require waives_more(strict, lenient)
+
+  spec is_spent_in_full = every item in items { not cost_less_than_claimed(item) }
+  spec promised = entitlement(items, policy, strict, coverage, :in_the_end)
+  claim entitlement(items, policy, lenient, coverage, :in_the_end) >= promised
+  claim if is_spent_in_full {
+    entitlement(items, policy, lenient, coverage, :in_the_end) == promised
+  }
+
+  claim entitlement(items, policy, lenient, coverage, :now)
+    >= entitlement(items, policy, strict, coverage, :now)
+
+  now_before = losses_of(items, policy, strict, coverage, :now)
+  now_after = losses_of(items, policy, lenient, coverage, :now)
+  end_before = losses_of(items, policy, strict, coverage, :in_the_end)
+  end_after = losses_of(items, policy, lenient, coverage, :in_the_end)
+  prove every at in 0..items.size {
+    now_before[at].cents <= now_after[at].cents
+      and end_before[at].cents <= end_after[at].cents
+      and (end_after[at] == end_before[at] or not is_spent_in_full)
+  } by {
+    if strict.categories.get(items[at].category) is some(category) {
+      needed = insurance_needed(policy, strict)
+      smaller = strict.holdback_waived_up_to.units
+      larger = lenient.holdback_waived_up_to.units
+      waiving_keeps_worth(items[at], category, policy, needed, smaller, larger)
+    }
+  }
+
+  prove lenient.limits_innermost_first() == strict.limits_innermost_first()
+  more_leaves_more(now_before, now_after, strict.limits_innermost_first())
+  more_leaves_more(end_before, end_after, strict.limits_innermost_first())
+}

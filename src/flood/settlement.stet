@@ -16,7 +16,7 @@ import ./policy { Coverage, Policy, Terms }
 import ./tables { Category, Flaw, Limit, Tables, is_innermost_first }
 import ./worth {
   after_basement, after_spending, after_wear, cash_value, insurance_needed, lowest_estimate, worth,
-  cost_less_than_claimed, finishing_keeps_worth, is_newly_finished,
+  cost_less_than_claimed, finishing_keeps_worth, is_newly_finished, waiving_keeps_worth,
 }
 
 // There's a line for each item, in the items' order.

@@ -104,3 +104,22 @@ pub proof fn finishing_keeps_worth(
   claim worth(earlier, category, policy, needed, waiver, :now) <= finished <= promised
   claim cost_less_than_claimed(later) or finished == promised
 }
+
+// A larger waiver never lowers an item's worth. In the end, it only adds what wasn't spent.
+pub proof fn waiving_keeps_worth(
+  item: Item,
+  category: Category,
+  policy: Policy,
+  needed: Int,
+  smaller: Int,
+  larger: Int,
+) {
+  require smaller <= larger
+
+  spec before = worth(item, category, policy, needed, smaller, :in_the_end)
+  spec after = worth(item, category, policy, needed, larger, :in_the_end)
+  claim worth(item, category, policy, needed, smaller, :now)
+    <= worth(item, category, policy, needed, larger, :now)
+  claim before <= after
+  claim cost_less_than_claimed(item) or after == before
+}
