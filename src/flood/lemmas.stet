@@ -212,7 +212,6 @@ proof fn waiving_keeps_entitlement(
     }
   }
 
-  prove lenient.limits_innermost_first() == strict.limits_innermost_first()
   more_leaves_more(now_before, now_after, strict.limits_innermost_first())
   more_leaves_more(end_before, end_after, strict.limits_innermost_first())
 }
