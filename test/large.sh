@@ -1,6 +1,6 @@
 #!/bin/sh
 # Settles 100,000 items under three nested limits with the built program, $PROGRAM. Then closes
-# the claim, with what was spent and 100,000 earlier payments.
+# the claim, with what was spent and 100,000 earlier payments, and settles it with a waiver.
 set -eu
 
 cat > tables.json <<'END'
@@ -73,3 +73,15 @@ END
 tail -n 6 statement.txt | diff expected -
 test "$(grep -c 'not spent 10.00' statement.txt)" = 25000
 test "$(grep -c 'lapsed 20.00' statement.txt)" = 25000
+
+# Each wall's wear is 20, and it's waived however many walls there are. So nothing is held or goes
+# unspent, and both coverages are paid their limits.
+sed 's/"categories": {/"holdback_waived_up_to": 20, &/' tables.json > waiver.json
+"$PROGRAM" waiver.json policy.json finished.csv > statement.txt
+
+cat > expected <<'END'
+Payable now: 4,906,000.01
+Held until repairs are finished: 0.00
+END
+tail -n 2 statement.txt | diff expected -
+test "$(grep -c 'not spent' statement.txt)" = 0

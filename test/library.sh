@@ -90,6 +90,12 @@ test "spending and payments can be built by hand" {
     == "payment 2 has the same reference, coverage and kind as an earlier one"
 }
 
+test "a waiver can be set by hand" {
+  pool = Tables { ..limit_on("rings"), holdback_waived_up_to: 300 }
+  ring = settle([lost("rings")], cover, pool).lines[0]
+  expect (ring.paid, ring.held) == (700, 0)
+}
+
 fn refusal(item: Item, pool: Tables) -> Text {
   _ = settle([item], cover, pool) catch e { return "{e}" }
   "settled"
