@@ -40,7 +40,7 @@ It exits with 1 if it refuses what a file says, with 2 for a wrong command line 
 ## How a claim is settled
 
 1. **Remedy.** An item is repaired if that's possible and costs no more than replacing it. That cost is the amount claimed.
-2. **Wear** is the item's age times its category's yearly rate, up to the category's maximum. At replacement cost it's held until the item is finished. At actual cash value it's disallowed. If a finished item at replacement cost had less spent on it than was claimed, the shortfall is disallowed as `not spent`, but never more than the wear.
+2. **Wear** is the item's age times its category's yearly rate, up to the category's maximum. At replacement cost it's held until the item is finished. At actual cash value it's disallowed. If a finished item at replacement cost had less spent on it than was claimed, the shortfall is disallowed as `not spent`, but never more than the wear. The pool may waive small amounts: at replacement cost, an item whose wear is at most `holdback_waived_up_to` has none of it held, and none taken back as `not spent`.
 3. **Basement.** An item there is covered, covered up to an amount, or excluded, as its category says.
 4. **Underinsurance.** If the building's limit is below the required insurance, each building item is reduced in that proportion. The required insurance is a percentage of the building's value, or the most that the pool sells if that's less.
 5. **Category limits** are applied, innermost first.
@@ -63,6 +63,7 @@ example/ has one of each. They have to be in UTF-8. Amounts are dollars, with no
 |-|-|-|
 | Tables (JSON) | `insurance_to_value_percent` | How much of a building's value has to be insured |
 | | `max_building_limit` | Optional. The most building insurance that the pool sells. A policy whose building limit is above it is refused. The contents limit isn't compared with it |
+| | `holdback_waived_up_to` | Optional, and 0 if it's left out. An item at replacement cost whose wear is at most this amount has that wear payable now, finished or not. With a cent more, all of it is held. Each item is judged alone, before the basement rule or any later cut |
 | | `categories` | By name, each with a `coverage` (`building` or `contents`), `wear_percent_per_year`, `max_wear_percent` and `in_basement` (`"covered"`, `{"up_to": 500}` for each item, or `"excluded"`) |
 | | `limits` | Optional. Each has a `name`, an `amount` and the `categories` that share it. To nest one in another, list all of its categories in the other too |
 | Policy (JSON) | `building_value` | What it would cost to rebuild |
@@ -122,13 +123,15 @@ Proved, for each item of a settlement, before it's closed:
 - `not spent` is never more than the shortfall, and never takes any of the item's cash value. At actual cash value there's no such cut.
 - A basement item gets nothing if its category is excluded there, and no more than its basement limit if it has one.
 - Nothing is held for it if it's finished.
+- If its wear is no more than the pool's waiver, nothing is held for it, and it has no `not spent` cut. At actual cash value, all of its wear is disallowed, whatever the waiver is.
 
 Proved, for each coverage of a settlement, before it's closed:
 - What's paid and held together is within every category limit, however they nest, and within the coverage's limit. For the building, it's never more than the most that the pool sells.
 - The items' shares of the deductible add up to exactly one deductible, or to the whole remaining loss if that's smaller.
-- What's paid and held together is exactly what the items are worth within the category limits, less the deductible, up to the policy's limit. What's paid now is exactly the same, with unfinished items at cash value.
+- What's paid and held together is exactly what the items are worth within the category limits, less the deductible, up to the policy's limit. What's paid now is exactly the same, with unfinished items at cash value, unless their wear is waived.
 - No other way of sharing the category limits among the items would pay more, now or in the end.
 - The totals add up the lines, for one coverage or for both. So the whole claim's totals, paid and held, are exactly the two coverages' amounts together.
+- A waiver, or a larger one, never lowers what's payable now, or what's paid and held together. That second amount doesn't change at all, unless a finished item cost less than was claimed. That's true of the totals, and not of each item, whose share of a deductible or a limit can shift.
 - Finishing some repairs never lowers what's payable now, whatever was spent, and pays at most what was held. If no newly finished item cost less than was claimed, what's paid and held together doesn't change, and finishing them all pays exactly what was held. That's true of the totals, and not of each item, whose share of a deductible or a limit can shift. So finishing one item may release less than was held for it, or nothing.
 
 Proved, for closing:
