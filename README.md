@@ -109,16 +109,18 @@ For earlier payments, pool/settlement/ledger has `read_payments(text)`, and `Led
 
 ## What's proved, and what's tested
 
-Apart from one on `read_items`, the proofs start at the `Item`, `Policy`, `Tables` and `Payment` records, and stop at the numbers that `settle`, `close`, `totals` and `balance` give. The claims are on those functions, on `Line` and `Ledger.new`, and in src/flood/laws.stet. The amounts that they compare with are defined in worth.stet, entitlement.stet, guarantees.stet and ledger.stet.
+The proofs are about the library's arithmetic. They start at the `Item`, `Policy`, `Tables` and `Payment` records, and stop at the numbers that `settle`, `close`, `totals` and `balance` give. Reading your files, following the command's options and printing the statement are only tested. So a statement can be wrong if a row or a column wasn't read as you meant it, as when `spent` is headed `Spent`.
+
+The claims are on those four functions, on `read_items`, on `Line` and `Ledger.new`, and in src/flood/laws.stet. The amounts that they compare with are defined in worth.stet, entitlement.stet, guarantees.stet and ledger.stet.
 
 Proved, for every call of `settle`:
-- It refuses a claim only if the tables' limits are unsound, the building's limit is above the most that the pool sells, an item's category isn't in the tables, or the total cost is too large to count, and it always refuses those. Limits are unsound if they overlap without nesting, mix the coverages or list an unknown category.
+- It refuses a claim exactly if the tables' limits are unsound, the building's limit is above the most that the pool sells, an item's category isn't in the tables, or the total cost is too large to count. Limits are unsound if they overlap without nesting, mix the coverages or list an unknown category.
 - It never panics, unless memory runs out. So none of its arithmetic overflows, and no cut is more than an item has left.
 
 Proved, for each item of a settlement, before it's closed:
 - It has its own line. The amounts paid, held and disallowed add up to the amount claimed, and none is negative.
 - Repair is chosen exactly when it's possible and costs no more than replacement, and the amount claimed is the chosen remedy's cost.
-- Wear, what wasn't spent, the basement rule and underinsurance each disallow exactly their amount, to the cent. Limits and deductibles can only lower what those leave to be paid, and to be held.
+- Wear, what wasn't spent, the basement rule and underinsurance each disallow exactly what steps 2 to 4 above say, to the cent. Limits and deductibles never raise what it's paid, or what's held for it.
 - A new item has no wear, an item above the basement has no basement cut, and nothing is disallowed for underinsurance if the building is insured for its whole value.
 - `not spent` is never more than the shortfall, and never takes any of the item's cash value. At actual cash value there's no such cut.
 - A basement item gets nothing if its category is excluded there, and no more than its basement limit if it has one.
@@ -128,11 +130,16 @@ Proved, for each item of a settlement, before it's closed:
 Proved, for each coverage of a settlement, before it's closed:
 - What's paid and held together is within every category limit, however they nest, and within the coverage's limit. For the building, it's never more than the most that the pool sells.
 - The items' shares of the deductible add up to exactly one deductible, or to the whole remaining loss if that's smaller.
-- What's paid and held together is exactly what the items are worth within the category limits, less the deductible, up to the policy's limit. What's paid now is exactly the same, with unfinished items at cash value, unless their wear is waived.
+- What's paid and held together is exactly what steps 2 to 4 leave of the items, within the category limits, less the deductible, up to the policy's limit.
+- What's payable now is worked out in just the same way, but counts each unfinished item at its cash value, unless its wear is waived.
 - No other way of sharing the category limits among the items would pay more, now or in the end.
 - The totals add up the lines, for one coverage or for both. So the whole claim's totals, paid and held, are exactly the two coverages' amounts together.
-- A waiver, or a larger one, never lowers what's payable now, or what's paid and held together. That second amount doesn't change at all, unless a finished item cost less than was claimed. That's true of the totals, and not of each item, whose share of a deductible or a limit can shift.
-- Finishing some repairs never lowers what's payable now, whatever was spent, and pays at most what was held. If no newly finished item cost less than was claimed, what's paid and held together doesn't change, and finishing them all pays exactly what was held. That's true of the totals, and not of each item, whose share of a deductible or a limit can shift. So finishing one item may release less than was held for it, or nothing.
+
+Proved, when an open claim is settled again with just one of these changes:
+- Adding or raising a waiver never lowers what's payable now, or what's paid and held together. It pays sooner, but no more in the end, unless a finished item cost less than was claimed.
+- Finishing some repairs never lowers what's payable now, whatever was spent, and releases at most what was held. If none of them cost less than was claimed, what's paid and held together doesn't change, so finishing every repair releases exactly what was held.
+
+Both hold for each coverage's total, and not for each item, whose share of a deductible or a limit can shift. So either change can lower what another item is paid, and finishing one item may release less than was held for it, or nothing.
 
 Proved, for closing:
 - All that's held for each item is disallowed as lapsed. No amount paid changes, and nor does the amount disallowed for any other reason. It never panics.
@@ -144,13 +151,13 @@ Proved, for earlier payments:
 - Once what's due is paid and listed, and that list isn't refused, nothing is due for the same settlement. What's still held and overpaid don't change.
 
 Proved, for each item that `read_items` returns:
-- If it has a cost above zero, it isn't claimed at zero. That's checked on every row, as it's read. That each row becomes an item, with the amounts that were written, is only tested.
+- If it has a cost above zero, it isn't claimed at zero. That's checked on every row, as it's read, and not for an `Item` that you build yourself.
 
 Only tested, by examples and against a plain model of each item's account:
 - Each item's own share of a limit or a deductible, who gets the odd cents, the limit's name on a cut, and the order of the cuts. The generated claims have any tree of limits over up to four categories in each coverage, and up to twelve items.
 
-Only tested, with two stray quotes at every pair of places in three whole rows: the list is refused, or keeps all its items or payments. NOTES.md has three cases with other slips that aren't caught.
+Only tested, with two stray quotes at every pair of places in three whole rows: the list is refused, or keeps all its items or payments. Rows can still be lost with no warning if a quote opens in the header, a row is also short of cells, or there's a second pair of quotes. NOTES.md has those cases.
 
-Only tested, mostly by examples: which reason a refusal gives and which file and line it names, reading the files, the printed statement, the exit codes and using the library from another project.
+Only tested, mostly by examples: which reason a refusal gives and which file and line it names, reading the files, the command's options, the printed statement, the exit codes and using the library from another project.
 
-Checked at run time: that `totals` and `balance` don't overflow, and that a record that you build yourself has no negative amount, no percentage above 100, no item without a cost, no amount spent on an unfinished item, and no payment of zero or with an empty reference.
+Checked at run time: that `totals` and `balance` don't overflow, and that a record that you build yourself has no negative amount, no percentage above 100, no item without a cost, no amount spent on an unfinished item, and no payment of zero or with an empty reference. A failed check is a panic, and not a refusal that you can catch.
