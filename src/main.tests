@@ -519,3 +519,33 @@ test "a waiver that's negative, or has a fraction of a cent, is refused" with sc
       == refused(`tables: "holdback_waived_up_to": must have at most 2 digits after the point`)
   })
 }
+
+const finished_walls = "Hall walls,drywall,ground_floor,20,10000,14000,yes"
+
+test "a heading that's almost `spent` is refused, even beside it or with no rows" with scenarios {
+  heading = each("Spent", "SPENT", "amount_spent", "Spent ($)", "spent\u{a0}")
+  misheaded = refused(
+    "items: a heading has the word `spent` in it, so head that column just `spent`, "
+      + "or avoid that word, on line 1"
+  )
+  with_example(() => {
+    write_items(["{finished_walls},7000"], ",{heading}")
+    expect settle_files() == misheaded
+    write_items([], ",spent,{heading}")
+    expect settle_files() == misheaded
+  })
+}
+
+test "`spent` is read, but not another heading, or `Spent` in the payments" with scenarios {
+  with_example(() => {
+    for heading in ["spent", " spent "] {
+      write_items(["{finished_walls},7000"], ",{heading}")
+      expect pays_now("3,750.00")
+    }
+
+    write_items(["{finished_walls},7000"], ",invoice")
+    expect pays_now("6,000.00")
+    write_file("payments", "reference,coverage,kind,amount,Spent\n1001,building,payment,2000,5\n")
+    expect balances().last() == "Due now: 4,000.00"
+  })
+}
