@@ -178,6 +178,32 @@ test "the spent column is refused if it's there twice" {
     == "two columns have the same name, on line 1"
 }
 
+const misheaded = "a heading has the word `spent` in it, so head that column just `spent`, "
+  + "or avoid that word, on line 1"
+
+test "what was spent is read or refused, whatever capitals and words its heading has" (
+  words: Text,
+  seed: u64,
+) {
+  var rng = random.new(seed), word = "", columns = door_columns()
+  has_capitals = each(false, true)
+  for letter in "spent".bytes {
+    small = "{Char(letter)}"
+    word.add(if has_capitals and rng.below(2) == 0 { small.upper_ascii() } else { small })
+  }
+
+  // Commas are left out, since with a line break they'd be refused as joined rows.
+  extras: List<Text> = ["", " \t", "\n", "\u{a0}", "un", words.replace(",", "")]
+  name = extras[rng.below(extras.size)] + word + extras[rng.below(extras.size)]
+  columns[6].cell = "yes"
+  columns.insert(rng.below(8), Column { name, cell: "35" })
+  if name.replace(" ", "").replace("\t", "") == "spent" {
+    expect read_items(sheet(columns))[0].spent == 35
+  } else {
+    expect refusal(sheet(columns)) == misheaded
+  }
+}
+
 test "wherever two stray quotes fall among the rows, no item is lost" {
   ending = each("\n", "\r\n")
   heading = "room,{header.trim()},notes{ending}"
