@@ -27,6 +27,7 @@ SPEC.md is a brief, so these are decided here until the owner says otherwise.
 17. A payment changes no item's line, and nothing under the other coverage. The payments' order doesn't matter.
 18. Nothing is held for an item whose wear is no more than the pool's waiver.
 19. Under either coverage, what's payable now with a waiver is never less than it is without one.
+20. What I spent is never ignored because of capitals or extra words in its heading.
 
 ## Other rules
 - Underinsurance reduces building items only.
@@ -47,7 +48,7 @@ SPEC.md is a brief, so these are decided here until the owner says otherwise.
 - One bad item refuses the whole claim, and so does a total cost above $92,233,720,368,547,758.07. The same goes for one bad payment, and for the payments' total.
 - The payments' total is of the `payment` rows of both coverages, and refunds are neither added to it nor taken off. If listing a check takes it over the limit, the list is refused, even though that check was due.
 - In README.md's rule on stray quotes, a line break is an LF or a CR, even one by itself. The header's ignored and unnamed columns count towards its commas.
-- An unknown JSON field is refused. The items need each of their seven columns once, and the payments each of their four, in any order. Other columns are ignored, even if they share a name. That includes a misspelled `spent`, such as `Spent`.
+- An unknown JSON field is refused. The items need each of their seven columns once, and the payments each of their four, in any order. Other columns are ignored, even if they share a name.
 - A refund needn't have the reference of a payment. It's only compared with its coverage's total.
 - The spaces around a reference are spaces and tabs, as for any cell. Capitals and leading zeros count.
 - An option that's given twice is a wrong command line. So all of a claim's payments have to be in one file.

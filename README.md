@@ -82,6 +82,12 @@ The payments may have no rows, and their order doesn't matter. They're refused i
 
 Two stray quotes, such as ditto marks, can join two rows of either CSV into one. So a cell is refused if it has a line break and also at least as many commas as there are between the header's columns. That holds in every column, ignored ones too, and in the header. A real note of that shape has to be reworded, with fewer commas or on one line.
 
+### Slips that are refused
+
+Each of these would give a tidy statement with the wrong amount. They're refused when a file's text is read, and not in records that you build yourself.
+
+- **A heading that's almost `spent`.** The items are refused if a heading has the letters `spent` in it, in any capitals, unless it's just `spent`, with or without plain spaces or tabs around it. Head the column `spent`, or avoid that word. A column that's headed `spnet` or `invoice` is still ignored, and so is `Spent` in the payments.
+
 ## Using the library
 
 The library is src/flood/, and it reads no files itself. Add it to your own project, where DIR is this one:
@@ -109,7 +115,7 @@ For earlier payments, pool/settlement/ledger has `read_payments(text)`, and `Led
 
 ## What's proved, and what's tested
 
-The proofs are about the library's arithmetic. They start at the `Item`, `Policy`, `Tables` and `Payment` records, and stop at the numbers that `settle`, `close`, `totals` and `balance` give. Reading your files, following the command's options and printing the statement are only tested. So a statement can be wrong if a row or a column wasn't read as you meant it, as when `spent` is headed `Spent`.
+The proofs are about the library's arithmetic. They start at the `Item`, `Policy`, `Tables` and `Payment` records, and stop at the numbers that `settle`, `close`, `totals` and `balance` give. Reading your files, following the command's options and printing the statement are only tested. So a statement can be wrong if a row or a column wasn't read as you meant it, as when `spent` is headed `invoice`.
 
 The claims are on those four functions, on `read_items`, on `Line` and `Ledger.new`, and in src/flood/laws.stet. The amounts that they compare with are defined in worth.stet, entitlement.stet, guarantees.stet and ledger.stet.
 

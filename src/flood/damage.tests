@@ -123,7 +123,8 @@ test "no other columns change what's read, unless they look like joined rows" (
   var columns = door_columns(), rng = random.new(seed)
   for other in others {
     name = other.name.trim()
-    if name == "spent" or door_columns().any(needed => needed.name == name) { continue }
+    if name.lower_ascii().contains("spent") { continue }
+    if door_columns().any(needed => needed.name == name) { continue }
     columns.extend([other, other])
   }
 

@@ -3,9 +3,12 @@ import csv
 import system
 
 // Finds each field's column by its name in the header, and ignores the other columns.
-internal fn read_rows<Row: csv.Csv + Owned>(text: Str, optional_columns: [Str] = []) -> List<Row> {
+internal fn read_rows<Row: csv.Csv + Owned>(
+  text: Str,
+  optional_columns: [Literal] = [],
+) -> List<Row> {
   check_joined_rows(text)
-  check_header(text, csv.column_names<Row>())
+  check_header(text, csv.column_names<Row>(), optional_columns)
   options = csv.Options {
     header_rules: csv.HeaderRules { duplicate_names: :first },
     max_row_bytes: system.no_limit,
@@ -48,14 +51,34 @@ fn check_joined_rows(text: Str) {
   }
 }
 
-// Ignored columns may share a name. One that's read may not, since either of the two could be
-// meant.
-fn check_header(text: Str, names: [Text]) {
+fn check_header(text: Str, names: [Text], optional_columns: [Literal]) {
   var header = csv.reader(text, ',')
   _ = header.next()
+
+  // Ignored columns may share a name. One that's read may not, since either of the two could be
+  // meant.
   for name in names {
     if header.row.count(heading => heading.trim() == name) > 1 {
       fail csv.ParseError { line: header.line, kind: :duplicate_column }
     }
   }
+
+  // A slip in a needed column's heading leaves that column missing. An optional one would just be
+  // ignored.
+  for name in optional_columns {
+    if header.row.any(
+      heading => heading.lower_ascii().contains(name) and trimmed(heading) != name
+    ) {
+      fail csv.RecordError {
+        column: "",
+        line: header.line,
+        message: "a heading has the word `{name}` in it, so head that column just `{name}`, or avoid that word",
+      }
+    }
+  }
 }
+
+// A heading or a cell as `trim_cells` reads it. `trim` would take off line breaks too.
+fn trimmed(cell: Str) -> Str { cell.trim_chars(padding) }
+
+const padding = ascii_set(" \t")
