@@ -549,3 +549,40 @@ test "`spent` is read, but not another heading, or `Spent` in the payments" with
     expect balances().last() == "Due now: 4,000.00"
   })
 }
+
+fn copied_row(earlier: Int, later: Int) -> CommandResult {
+  refused(
+    "items: this row and line {earlier} are alike, but only one is finished, so delete the old row "
+      + "or tell the two apart in the description, on line {later}"
+  )
+}
+
+test "a row that's copied to mark it finished is refused, until the old row goes" with scenarios {
+  row = each(finished_walls, "Hall walls,drywall,ground_floor,20.0,10000.00,14000,yes")
+  with_example(() => {
+    write_file("items", "{items_csv}{row}\n")
+    expect settle_files() == copied_row(4, 10)
+    write_file("items", "{items_csv}{row}\n".replace("{items_csv.lines()[3]}\n", ""))
+    expect_ending("13,500.00", "1,500.00")
+  })
+}
+
+test "alike rows are separate items, unless only some are finished" with scenarios {
+  chair = "Chair,furniture,ground_floor,0,,1000"
+  with_example(() => {
+    for finished in ["no", "yes"] {
+      write_items(["{chair},{finished}", "{chair},{finished}"])
+      expect pays_now("1,500.00")
+    }
+
+    write_items(["{chair},yes", "{chair},no"])
+    expect settle_files() == copied_row(2, 3)
+    write_items(["{chair},yes,Den", "{chair},no,Hall"], ",room")
+    expect settle_files() == copied_row(2, 3)
+
+    for other in [chair.replace("Chair", "Chair 1"), chair.replace("ground", "upper")] {
+      write_items(["{other},yes", "{chair},no"])
+      expect pays_now("1,500.00")
+    }
+  })
+}
