@@ -46,7 +46,23 @@ pub fn read_items(text: Str) -> List<Item> fails csv.ParseError | csv.RecordErro
     }
   }
 
+  // No item is listed as both finished and unfinished.
+  claim if succeeds { not has_copied_row(result) }
+
   read_rows<ListedItem>(text, optional_columns: ["spent"])
+}
+
+pub spec fn has_copied_row(items: [Item]) -> Bool {
+  any done in items, undone in items {
+    done.is_finished
+      and not undone.is_finished
+      and done.description == undone.description
+      and done.category == undone.category
+      and done.location == undone.location
+      and done.age_years == undone.age_years
+      and done.repair_cost == undone.repair_cost
+      and done.replacement_cost == undone.replacement_cost
+  }
 }
 
 pub fn Item.remedy(self) -> Remedy {

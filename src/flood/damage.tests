@@ -261,3 +261,43 @@ test "a refusal's line counts blank lines, and the lines of earlier cells" {
   expect refusal(before + "Door,doors,basement,1,0,9,no\n").ends_with("can't be done, on line 6")
   expect refusal(before + "\"Two\nlines\",\"doors,,,,,,\n\",basement,1,5,9,no\n") == joined_rows(6)
 }
+
+// Each is a different item, and differs from the first in one cell. Beside it is another way to
+// write the same item.
+const things: List<(Text, Text)> = [
+  ("Door,doors,basement,1,5,9", `"Door", doors ,basement,1.0,05,9.00`),
+  ("door,doors,basement,1,5,9", " door\t,doors,basement,1,5,9"),
+  ("Door,trim,basement,1,5,9", "Door,trim, basement,1,5,9"),
+  ("Door,doors,upper_floor,1,5,9", "Door,doors,upper_floor,+1,5,9"),
+  ("Door,doors,basement,1.01,5,9", "Door,doors,basement,01.01,5,9"),
+  ("Door,doors,basement,1,,9", "Door,doors,basement,1, ,9"),
+  ("Door,doors,basement,1,5,10", "Door,doors,basement,1,5.0,10."),
+]
+
+type Thing = Int where 0 <= it < 7
+type Listing { thing: Thing, is_respelled: Bool, is_finished: Bool, spent: u8?, has_gap: Bool }
+
+test "a list is refused just if an item is both finished and unfinished, with both lines" (
+  rows: List<Listing>,
+) {
+  var text = "{header.trim()},spent,room\n", lines = List<Int>()
+  for at, row in rows {
+    if row.has_gap { text.add(",,,,,,,,\n\n") }
+    lines.push(text.count("\n") + 1)
+    cells = if row.is_respelled { things[row.thing].1 } else { things[row.thing].0 }
+    spent: Text = if row.is_finished and row.spent is some(amount) { "{amount}" } else { "" }
+    text.add("{cells},{row.is_finished},{spent},\"Room\n{at}\"\n")
+  }
+
+  for later, row in rows {
+    earlier = rows[..later].find_where(
+      other => other.thing == row.thing and other.is_finished != row.is_finished
+    ) else continue
+    expect refusal(text)
+      == "this row and line {lines[earlier]} are alike, but only one is finished, so delete the "
+        + "old row or tell the two apart in the description, on line {lines[later]}"
+    return
+  }
+
+  expect read_items(text).size == rows.size
+}
