@@ -28,6 +28,7 @@ SPEC.md is a brief, so these are decided here until the owner says otherwise.
 18. Nothing is held for an item whose wear is no more than the pool's waiver.
 19. Under either coverage, what's payable now with a waiver is never less than it is without one.
 20. What I spent is never ignored because of capitals or extra words in its heading.
+21. No item of my list is settled as both finished and unfinished. Two rows are one item if they're alike by README.md's rule.
 
 ## Other rules
 - Underinsurance reduces building items only.

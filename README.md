@@ -87,6 +87,7 @@ Two stray quotes, such as ditto marks, can join two rows of either CSV into one.
 Each of these would give a tidy statement with the wrong amount. They're refused when a file's text is read, and not in records that you build yourself.
 
 - **A heading that's almost `spent`.** The items are refused if a heading has the letters `spent` in it, in any capitals, unless it's just `spent`, with or without plain spaces or tabs around it. Head the column `spent`, or avoid that word. A column that's headed `spnet` or `invoice` is still ignored, and so is `Spent` in the payments.
+- **A row that's copied to mark it finished.** The items are refused if a finished row and an unfinished row have the same description, category, location, age and both costs. Descriptions are compared exactly, as they're read, and numbers by value. What was spent, and ignored columns, don't count. Delete the old row, or if they really are two items, tell them apart in the description. Alike rows that are all finished, or all unfinished, are separate items. So an item is still paid twice if its copy is marked the same, or if any of those six cells was changed, even by a capital.
 
 ## Using the library
 

@@ -3,7 +3,7 @@ pub module
 
 import csv
 import ./money { Amount }
-import ./spreadsheet { read_rows }
+import ./spreadsheet { line_of_row, read_rows }
 
 pub type Years = Decimal(2) where it >= 0, "can't be negative"
 pub type Location = basement | ground_floor | upper_floor
@@ -49,7 +49,45 @@ pub fn read_items(text: Str) -> List<Item> fails csv.ParseError | csv.RecordErro
   // No item is listed as both finished and unfinished.
   claim if succeeds { not has_copied_row(result) }
 
-  read_rows<ListedItem>(text, optional_columns: ["spent"])
+  items = read_rows<ListedItem>(text, optional_columns: ["spent"])
+  if find_copied_row(items) is some((earlier, later)) {
+    other_line = line_of_row(text, earlier + 1)
+    fail csv.RecordError {
+      column: "",
+      line: line_of_row(text, later + 1),
+      message: "this row and line {other_line} are alike, but only one is finished, so delete the old row or tell the two apart in the description",
+    }
+  }
+
+  items
+}
+
+// The positions of two alike items, of which only one is finished. That's probably one item, whose
+// row was copied to mark it finished.
+fn find_copied_row(items: [Item]) -> (Int, Int)? {
+  claim (result is not none) == has_copied_row(items)
+
+  var first_of = Map<Likeness, Int>()
+  for at, item in items {
+    invariant every likeness, seen in first_of {
+      0 <= seen < at and items[seen].likeness() == likeness
+    }
+
+    invariant every done in items[..at] {
+      first_of.get(done.likeness()) is some(seen) and items[seen].is_finished == done.is_finished
+    }
+
+    first = first_of.get_or_insert(item.likeness(), at)
+    if items[first].is_finished != item.is_finished { return (first, at) }
+  }
+
+  none
+}
+
+type Likeness = (Str, Str, Location, Years, Amount?, Amount?)
+
+fn Item.likeness(self) -> Likeness {
+  (@description, @category, @location, @age_years, @repair_cost, @replacement_cost)
 }
 
 pub spec fn has_copied_row(items: [Item]) -> Bool {
