@@ -586,3 +586,35 @@ test "alike rows are separate items, unless only some are finished" with scenari
     }
   })
 }
+
+test "a building value of 0 is refused, unless its limit is 0 too" with scenarios {
+  worthless = policy_json.replace("250000", "0")
+  refusal = refused("policy: the building_value can't be 0 unless the building's limit is 0 too")
+  with_example(() => {
+    write_file("policy", worthless.replace("150000", "0"))
+    expect_ending("4,500.00", "0.00")
+    write_file("policy", worthless)
+    expect settle_files() == refusal
+    write_items([])
+    expect settle_files() == refusal
+  })
+}
+
+test "a limit with no categories is refused by name" with scenarios {
+  with_example(() => {
+    write_file("tables", tables_json.replace(`["jewelry", "art"]`, "[]"))
+    expect settle_files() == refused(`tables: the limit "valuables" has no categories`)
+  })
+}
+
+test "an age above 1000 is refused" with scenarios {
+  with_example(() => {
+    write_file("items", items_csv.replace(",5,,4000", ",1000,,4000"))
+    expect pays_now("9,300.00")
+    for age in ["2022", "1000.01"] {
+      write_file("items", items_csv.replace(",5,,4000", ",{age},,4000"))
+      expect settle_files()
+        == refused("items: the age is above 1000, so give the age and not the year, on line 7")
+    }
+  })
+}
