@@ -46,6 +46,11 @@ pub fn read_items(text: Str) -> List<Item> fails csv.ParseError | csv.RecordErro
     }
   }
 
+  // No age is a recent year.
+  claim if succeeds {
+    every item in result { item.age_years <= 1000 }
+  }
+
   // No item is listed as both finished and unfinished.
   claim if succeeds { not has_copied_row(result) }
 

@@ -53,6 +53,16 @@ test "a bad row is refused, with its line and column" {
     == "location: must be one of the allowed values (basement, ground_floor, upper_floor), on line 2"
 }
 
+test "an age is read as written up to 1000, and any more is refused" (drawn: Years) {
+  age = each(drawn, 1000, 1000.01)
+  text = header + "Door,doors,ground_floor,{age},40,100,no\n"
+  if age <= 1000 {
+    expect read_items(text) == [Item { ..door(40, 100), age_years: age }]
+  } else {
+    expect refusal(text) == "the age is above 1000, so give the age and not the year, on line 2"
+  }
+}
+
 const zeros: List<Text> = ["0", "0.0", "0.00", "00", "+0", "-0", "-0.00", " 0 ", `"0"`]
 
 fn door_costing(repair: Str, replacement: Str) -> Text {

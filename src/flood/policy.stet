@@ -17,7 +17,12 @@ pub data Policy is Json {
   contents: Terms,
 }
 
-pub fn read_policy(source: [u8]) -> Policy fails json.Error { json.decode_strict<Policy>(source) }
+pub fn read_policy(source: [u8]) -> Policy fails json.Error {
+  // An insured building has a value, so there's something to compare its limit with.
+  claim if succeeds and result.building.limit > 0 { result.building_value > 0 }
+
+  json.decode_strict<Policy>(source)
+}
 
 pub fn Policy.terms(self, coverage: Coverage) -> Terms {
   match coverage {

@@ -22,3 +22,17 @@ test "a field that's unknown, missing or repeated is refused, and so is part of 
   )
   expect read_policy(source.replace(good, bad)) fails json.Error { .. }
 }
+
+test "a policy is read as written, unless it insures a building that has no value" (drawn: Policy) {
+  policy = Policy {
+    ..drawn,
+    building_value: each(drawn.building_value, 0, 0.01),
+    building: Terms { ..drawn.building, limit: each(drawn.building.limit, 0, 0.01) },
+  }
+
+  if policy.building_value == 0 and policy.building.limit > 0 {
+    expect read_policy(json.encode(policy)) fails json.Error { .. }
+  } else {
+    expect read_policy(json.encode(policy)) == policy
+  }
+}

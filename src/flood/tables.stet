@@ -47,6 +47,11 @@ Flaw is Shown {
 
 // An unknown field is refused, since a misspelled rule would otherwise be ignored.
 pub fn read_tables(source: [u8]) -> Tables fails json.Error | Flaw {
+  // Every limit has something to limit.
+  claim if succeeds {
+    every limit in result.limits { limit.categories.size > 0 }
+  }
+
   tables = json.decode_strict<Tables>(source)
   tables.check_limits()
   tables
