@@ -29,7 +29,8 @@ pub Item is csv.Csv { is_finished as "finished" }
 // probably written for "can't be done".
 type ListedItem = Item
   where not it.has_zero_beside_cost(),
-    "one cost is zero and the other isn't, so leave a cost empty if that can't be done"
+    "one cost is zero and the other isn't, so leave a cost empty if that can't be done",
+    it.age_years <= 1000, "the age is above 1000, so give the age and not the year"
 
 fn Item.has_zero_beside_cost(self) -> Bool {
   @repair_cost is some(repair)

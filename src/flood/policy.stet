@@ -17,11 +17,16 @@ pub data Policy is Json {
   contents: Terms,
 }
 
+// A policy as its file may give it. A building that's worth nothing would never be underinsured.
+type WrittenPolicy = Policy
+  where it.building_value > 0 or it.building.limit == 0,
+    "the building_value can't be 0 unless the building's limit is 0 too"
+
 pub fn read_policy(source: [u8]) -> Policy fails json.Error {
   // An insured building has a value, so there's something to compare its limit with.
   claim if succeeds and result.building.limit > 0 { result.building_value > 0 }
 
-  json.decode_strict<Policy>(source)
+  json.decode_strict<WrittenPolicy>(source)
 }
 
 pub fn Policy.terms(self, coverage: Coverage) -> Terms {

@@ -32,6 +32,7 @@ pub type Flaw =
   | unknown_category(limit: Text, category: Text)
   | mixed_coverages(limit: Text)
   | not_nested(limit: Text, other: Text)
+  | no_categories(limit: Text)  // Only from `read_tables`. To `settle`, it's a limit on nothing.
 
 Flaw is Shown {
   fn text(self) -> Text {
@@ -41,6 +42,7 @@ Flaw is Shown {
       :mixed_coverages(limit) => "the limit \"{limit}\" has both building and contents categories"
       :not_nested(limit, other) =>
         "the limits \"{limit}\" and \"{other}\" share a category, but neither is inside the other"
+      :no_categories(limit) => "the limit \"{limit}\" has no categories"
     }
   }
 }
@@ -53,6 +55,10 @@ pub fn read_tables(source: [u8]) -> Tables fails json.Error | Flaw {
   }
 
   tables = json.decode_strict<Tables>(source)
+  if tables.limits.first_where(limit => limit.categories.is_empty()) is some(empty) {
+    fail Flaw.no_categories(empty.name)
+  }
+
   tables.check_limits()
   tables
 }

@@ -62,3 +62,9 @@ test "limits that don't nest are refused" {
 test "a misspelled category doesn't escape its limit" {
   expect read_tables(json.encode(with_limits([["a", "B"]]))) fails Flaw.unknown_category("a+B", "B")
 }
+
+test "a limit with no categories is refused when it's read, wherever it's listed" {
+  var tables = with_limits([["a"], ["a", "b"]])
+  tables.limits.insert(each(0..3), Limit { name: "art", amount: 1, categories: Set() })
+  expect read_tables(json.encode(tables)) fails Flaw.no_categories("art")
+}
