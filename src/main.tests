@@ -618,3 +618,46 @@ test "an age above 1000 is refused" with scenarios {
     }
   })
 }
+
+fn too_many_places(column: Str, line: Int) -> Text {
+  "{column}: has more than two digits after its point, so leave out any mark for thousands, "
+    + "on line {line}"
+}
+
+test "a payment with a point for thousands is refused" with scenarios {
+  with_example(() => {
+    expect_refusal(["1001,building,payment,2.000"], too_many_places("amount", 2))
+    write_payments(["1001,building,payment,2000.00"])
+    expect balances().last() == "Due now: 8,500.00"
+  })
+}
+
+test "an item's number with three digits after its point is refused" with scenarios {
+  with_example(() => {
+    for (column, cells) in [
+      ("repair_cost", ",5,1.500,4000"),
+      ("replacement_cost", ",5,,4000.000"),
+      ("age_years", ",5.000,,4000"),
+    ] {
+      write_file("items", items_csv.replace(",5,,4000", cells))
+      expect settle_files() == refused("items: {too_many_places(column, 7)}")
+    }
+
+    write_items(["{finished_walls},9000", "{finished_walls},9.000"], ",spent")
+    expect settle_files() == refused("items: {too_many_places("spent", 3)}")
+  })
+}
+
+test "any other cell, and the tables and the policy, may have more digits after a point"
+    with scenarios {
+  with_example(() => {
+    write_file("tables", tables_json.replace("2500,", "2500.000,"))
+    write_file("policy", policy_json.replace("1500,", "1500.000,"))
+    expect settle_files() == CommandResult { stdout: expected_statement }
+
+    write_items(["1.500,furniture,ground_floor,0,,4000,no,1.500"], ",size")
+    write_file("payments", "reference,coverage,kind,amount,fee\n1.500,contents,payment,500,1.500\n")
+    expect printed()[1].starts_with("1 1.500 replace 4,000.00")
+    expect balances().last() == "Due now: 3,000.00"
+  })
+}
