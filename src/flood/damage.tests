@@ -189,6 +189,33 @@ test "the spent column is refused if it's there twice" {
     == "two columns have the same name, on line 1"
 }
 
+type Whole = Int where 1 <= it <= 999
+type Places = Int where 0 <= it <= 6
+
+test "in every column of numbers, a third digit after the point is refused" (
+  whole: Whole,
+  places: Places,
+  seed: u64,
+) {
+  name = each(csv.column_names<Item>())
+  if name is "location" | "finished" { return }
+
+  var rng = random.new(seed), columns = door_columns()
+  spellings: List<(Str, Str)> = [("", ""), (" ", "\t"), ("+", ""), ("0", "e-0")]
+  (before, after) = spellings[rng.below(spellings.size)]
+  number = "{before}{whole}.{"0".repeat(places)}{after}"
+  columns[6].cell = "yes"
+  columns.retain(column => column.name != name)
+  columns.push(Column { name: before.trim_chars(ascii_set("+0")) + name, cell: number })
+  rng.shuffle(edit columns)
+  if places <= 2 or name is "description" | "category" {
+    expect refusal(sheet(columns)) == "accepted"
+  } else {
+    expect refusal(sheet(columns))
+      == "{name}: has more than two digits after its point, so leave out any mark for thousands, on line 2"
+  }
+}
+
 const misheaded = "a heading has the word `spent` in it, so head that column just `spent`, "
   + "or avoid that word, on line 1"
 

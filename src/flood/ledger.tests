@@ -50,6 +50,22 @@ test "a bad row is refused, with its line and column" {
     == "kind: must be one of the allowed values (payment, refund), on line 2"
 }
 
+type Thousands = Int where 1 <= it <= 999
+type Remainder = Int where 0 <= it <= 999
+
+test "an amount with a point for thousands is never counted" (
+  thousands: Thousands,
+  rest: Remainder,
+) {
+  amount = "{thousands}.{each(rest, rest / 10 * 10).zero_pad(3)}"
+  row = "2,building,{each(Kind.all).name},{amount}"
+  expect read_payments("{header}1,building,payment,1000\n\n,,,\n{row}") fails csv.RecordError {
+    column: "amount",
+    line: 5,
+    ..,
+  }
+}
+
 test "references are compared exactly, without the spaces around them" {
   first = "a1,building,payment,5"
   expect listed([first, each("a1", " a1\t", `" a1 "`) + ",building,payment,3"]) == repeated_on(3)
