@@ -89,6 +89,7 @@ Each of these would give a tidy statement with the wrong amount. They're refused
 - **A heading that's almost `spent`.** The items are refused if a heading has the letters `spent` in it, in any capitals, unless it's just `spent`, with or without plain spaces or tabs around it. Head the column `spent`, or avoid that word. A column that's headed `spnet` or `invoice` is still ignored, and so is `Spent` in the payments.
 - **A row that's copied to mark it finished.** The items are refused if a finished row and an unfinished row have the same description, category, location, age and both costs. Descriptions are compared exactly, as they're read, and numbers by value. What was spent, and ignored columns, don't count. Delete the old row, or if they really are two items, tell them apart in the description. Alike rows that are all finished, or all unfinished, are separate items. So an item is still paid twice if its copy is marked the same, or if any of those six cells was changed, even by a capital.
 - **Values that can't be meant.** A `building_value` of 0 is refused, unless the building's limit is 0 too. So is a limit with no `categories`, and an age above 1000: give the age, and not the year. Any other value that's allowed is taken as written, such as a `building_value` of 1, a limit that leaves out one of its categories, an age of 22 for 2022, or `0.8` for 80%.
+- **A point that's written for thousands.** In the items and the payments, an amount or an age is refused if it has more than two digits after its point, even zeros, as in `2.000`. If a spreadsheet has already shortened that to `2` or `2.00`, it's read as two dollars. The tables' and the policy's numbers are read by their value, so there `2.000` is 2.
 
 ## Using the library
 

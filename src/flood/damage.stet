@@ -55,7 +55,8 @@ pub fn read_items(text: Str) -> List<Item> fails csv.ParseError | csv.RecordErro
   // No item is listed as both finished and unfinished.
   claim if succeeds { not has_copied_row(result) }
 
-  items = read_rows<ListedItem>(text, optional_columns: ["spent"])
+  number_columns: List<Str> = ["age_years", "repair_cost", "replacement_cost", "spent"]
+  items = read_rows<ListedItem>(text, number_columns, optional_columns: ["spent"])
   if find_copied_row(items) is some((earlier, later)) {
     other_line = line_of_row(text, earlier + 1)
     fail csv.RecordError {

@@ -34,7 +34,8 @@ Discrepancy is Shown {
 
 // Reads CSV that has a header row, and a column for each of a payment's fields.
 pub fn read_payments(text: Str) -> Ledger fails csv.ParseError | csv.RecordError | Discrepancy {
-  Ledger.new(read_rows<Payment>(text)) catch Discrepancy.repeated(number) {
+  payments = read_rows<Payment>(text, number_columns: ["amount"])
+  Ledger.new(payments) catch Discrepancy.repeated(number) {
     fail csv.RecordError {
       column: "",
       line: line_of_row(text, number),

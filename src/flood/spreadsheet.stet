@@ -5,6 +5,7 @@ import system
 // Finds each field's column by its name in the header, and ignores the other columns.
 internal fn read_rows<Row: csv.Csv + Owned>(
   text: Str,
+  number_columns: [Str],
   optional_columns: [Literal] = [],
 ) -> List<Row> {
   check_joined_rows(text)
@@ -15,7 +16,9 @@ internal fn read_rows<Row: csv.Csv + Owned>(
   }
 
   records = csv.RecordOptions { allow_missing: optional_columns, trim_cells: true }
-  csv.decode_with<Row>(text, options, records: records)
+  rows = csv.decode_with<Row>(text, options, records: records)
+  check_places(text, number_columns)
+  rows
 }
 
 // The line on which one of the rows from `read_rows` starts. Those are numbered from 1, and leave
@@ -76,6 +79,35 @@ fn check_header(text: Str, names: [Text], optional_columns: [Literal]) {
       }
     }
   }
+}
+
+// A Decimal is read by its value, so 2.000 would be two dollars. It probably means two thousand.
+// The rows have to have been decoded, so that each cell is known to have a heading.
+fn check_places(text: Str, number_columns: [Str]) {
+  if not has_third_place(text) { return }  // This saves reading most lists again.
+
+  var rows = csv.reader(text, ',')
+  _ = rows.next()
+  names = rows.row.map(heading => Text(trimmed(heading)))
+  while rows.next() {
+    for at, cell in rows.row {
+      if has_third_place(cell) and number_columns.has(names[at]) {
+        fail csv.RecordError {
+          column: names[at],
+          line: rows.line,
+          message: "has more than two digits after its point, so leave out any mark for thousands",
+        }
+      }
+    }
+  }
+}
+
+fn has_third_place(text: Str) -> Bool {
+  for at in 0..text.size - 3 {
+    if text[at] == '.' and text.bytes[at + 1..at + 4].all(byte => byte.is_digit()) { return true }
+  }
+
+  false
 }
 
 // A heading or a cell as `trim_cells` reads it. `trim` would take off line breaks too.
