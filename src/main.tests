@@ -661,3 +661,38 @@ test "any other cell, and the tables and the policy, may have more digits after 
     expect balances().last() == "Due now: 3,000.00"
   })
 }
+
+fn two_checks(first: Str, second: Str) -> List<Text> {
+  ["{first},building,payment,2000", "{second},building,payment,2000"]
+}
+
+test "a repeated check is refused, though its reference is written differently" with scenarios {
+  (first, second) =
+    each(("001001", "1001"), ("EFT-7", "eft-7"), ("0", "00"), ("1001\u{a0}", "1001"))
+  with_example(() => {
+    expect_refusal(
+      two_checks(first, second),
+      "an earlier row has the same reference, coverage and kind, on line 3",
+    )
+  })
+}
+
+test "a reference that's just a no-break space is empty" with scenarios {
+  with_example(() => {
+    expect_refusal(["\u{a0},building,payment,2000"], "reference: can't be empty, on line 2")
+  })
+}
+
+test "other zeros tell two checks apart, and so do their coverages and kinds" with scenarios {
+  with_example(() => {
+    for (first, second) in [("1001", "10010"), ("A01", "A1")] {
+      write_payments(two_checks(first, second))
+      expect balances().last() == "Due now: 6,500.00"
+    }
+
+    write_payments([
+      "001001,building,payment,2000", "1001,contents,payment,4500", "01001,building,refund,500",
+    ])
+    expect balances()[2..] == ["Total 6,000.00 4,500.00 4,500.00 0.00", "Due now: 4,500.00"]
+  })
+}
