@@ -107,12 +107,57 @@ test "wherever two stray quotes fall among the rows, no payment is lost" {
   }
 }
 
+// Unicode's white space, and then the two spaces that have no width.
+const every_space = " \t\n\u{b}\u{c}\r\u{85}\u{a0}\u{1680}\u{2000}\u{2001}\u{2002}\u{2003}\u{2004}"
+  + "\u{2005}\u{2006}\u{2007}\u{2008}\u{2009}\u{200a}\u{2028}\u{2029}\u{202f}\u{205f}\u{3000}"
+  + "\u{200b}\u{feff}"
+
+// One of the ways to write a reference, with any spaces, leading zeros and capitals.
+fn respelled(reference: Str, seed: u64) -> Text {
+  var rng = random.new(seed), written = "0".repeat(rng.below(3))
+  for letter in reference.chars {
+    small = "{letter}"
+    written.add(if rng.below(2) == 0 { small } else { small.upper_ascii() })
+  }
+
+  kinds = every_space.char_list()
+  for _ in 0..rng.below(4) {
+    space = kinds[rng.below(kinds.size)]
+    written = if rng.below(2) == 0 { "{space}{written}" } else { "{written}{space}" }
+  }
+
+  written
+}
+
+test "no check counts twice, however its reference is written" (middle: Text, seeds: (u64, u64)) {
+  reference = "{each("7", "a")}{middle}z"
+  checks = [seeds.0, seeds.1].map(seed => Payment {
+    reference: respelled(reference, seed),
+    coverage: :building,
+    kind: :payment,
+    amount: 5,
+  })
+
+  expect Ledger.new(checks) fails Discrepancy.repeated(2)
+}
+
+test "any kind of space is left out around a reference, and is no reference by itself" {
+  space = each(every_space.char_list())
+  expect listed(["1,building,payment,5", "\"{space}1{space}\",building,payment,3"])
+    == repeated_on(3)
+  expect listed(["\"{space} {space}\",building,payment,5"])
+    == "reference: can't be empty, on line 2"
+}
+
+// These are all different checks.
+const references: List<Text> = ["0", "1", "10", "a1", "a01", "a 1"]
+
 // Few enough references and cents that repeats, and refunds of all that was paid, are common.
 type Small = Int where 1 <= it <= 6
-type Row { number: Small, is_padded: Bool, coverage: Coverage, kind: Kind, cents: Small }
+type Row { number: Small, spelling: u64, coverage: Coverage, kind: Kind, cents: Small }
 
 fn Row.payment(self) -> Payment {
-  reference: Text = if @is_padded { " {@number} " } else { "{@number}" }
+  reference = respelled(references[@number - 1], @spelling)
   Payment { reference, coverage: @coverage, kind: @kind, amount: Usd.units(@cents) }
 }
 
