@@ -29,6 +29,7 @@ SPEC.md is a brief, so these are decided here until the owner says otherwise.
 19. Under either coverage, what's payable now with a waiver is never less than it is without one.
 20. What I spent is never ignored because of capitals or extra words in its heading.
 21. No item of my list is settled as both finished and unfinished. Two rows are one item if they're alike by README.md's rule.
+22. No check counts twice because of capitals, leading zeros or spaces around its reference.
 
 ## Other rules
 - Underinsurance reduces building items only.
@@ -51,5 +52,5 @@ SPEC.md is a brief, so these are decided here until the owner says otherwise.
 - In README.md's rule on stray quotes, a line break is an LF or a CR, even one by itself. The header's ignored and unnamed columns count towards its commas.
 - An unknown JSON field is refused. The items need each of their seven columns once, and the payments each of their four, in any order. Other columns are ignored, even if they share a name.
 - A refund needn't have the reference of a payment. It's only compared with its coverage's total.
-- The spaces around a reference are spaces and tabs, as for any cell. Capitals and leading zeros count.
+- The spaces around a reference are Unicode's white space, which includes line breaks, and the zero-width spaces U+200B and U+FEFF. They come off before the leading zeros do, so `0 1` isn't `1`. Around any other cell, only plain spaces and tabs are left out.
 - An option that's given twice is a wrong command line. So all of a claim's payments have to be in one file.

@@ -73,23 +73,24 @@ example/ has one of each. They have to be in UTF-8. Amounts are dollars, with no
 | | `repair_cost`, `replacement_cost` | Leave one empty if that can't be done. A zero is refused if the other cost is above zero. Beside an empty cell or another zero, it's a free item |
 | | `finished` | `yes` once the repair or replacement is done, and otherwise `no` |
 | | `spent` | Optional, and refused if it's there twice. What a finished item really cost, or empty for as claimed. An unfinished item with any amount here, even zero, is refused |
-| Payments (CSV) | `reference` | Such as a check's number. It can't be empty |
+| Payments (CSV) | `reference` | Such as a check's number. It can't be empty, or only spaces of any kind |
 | | `coverage` | `building` or `contents`. A check that covers both has a row for each |
 | | `kind` | `payment`, which includes an advance, or `refund` |
 | | `amount` | Above zero |
 
-The payments may have no rows, and their order doesn't matter. They're refused if two rows have the same reference, coverage and kind, if a coverage had more refunded than paid, or if their total is too large to count. References are compared exactly, without surrounding spaces.
+The payments may have no rows, and their order doesn't matter. They're refused if two rows have the same reference, coverage and kind, if a coverage had more refunded than paid, or if their total is too large to count.
 
 Two stray quotes, such as ditto marks, can join two rows of either CSV into one. So a cell is refused if it has a line break and also at least as many commas as there are between the header's columns. That holds in every column, ignored ones too, and in the header. A real note of that shape has to be reworded, with fewer commas or on one line.
 
 ### Slips that are refused
 
-Each of these would give a tidy statement with the wrong amount. They're refused when a file's text is read, and not in records that you build yourself.
+Each of these would give a tidy statement with the wrong amount. The first four are refused when a file's text is read, and not in records that you build yourself. The last is refused in your own `Payment` records too.
 
 - **A heading that's almost `spent`.** The items are refused if a heading has the letters `spent` in it, in any capitals, unless it's just `spent`, with or without plain spaces or tabs around it. Head the column `spent`, or avoid that word. A column that's headed `spnet` or `invoice` is still ignored, and so is `Spent` in the payments.
 - **A row that's copied to mark it finished.** The items are refused if a finished row and an unfinished row have the same description, category, location, age and both costs. Descriptions are compared exactly, as they're read, and numbers by value. What was spent, and ignored columns, don't count. Delete the old row, or if they really are two items, tell them apart in the description. Alike rows that are all finished, or all unfinished, are separate items. So an item is still paid twice if its copy is marked the same, or if any of those six cells was changed, even by a capital.
 - **Values that can't be meant.** A `building_value` of 0 is refused, unless the building's limit is 0 too. So is a limit with no `categories`, and an age above 1000: give the age, and not the year. Any other value that's allowed is taken as written, such as a `building_value` of 1, a limit that leaves out one of its categories, an age of 22 for 2022, or `0.8` for 80%.
 - **A point that's written for thousands.** In the items and the payments, an amount or an age is refused if it has more than two digits after its point, even zeros, as in `2.000`. If a spreadsheet has already shortened that to `2` or `2.00`, it's read as two dollars. The tables' and the policy's numbers are read by their value, so there `2.000` is 2.
+- **A repeated check whose reference is written differently.** References are the same if they differ only in spaces of any kind around them, no-break ones too, in leading zeros, or in the capitals A to Z. So `001001` repeats `1001`, and `eft-7` repeats `EFT-7`. A check still counts twice if there's any other difference, as between `A01` and `A1`, `#1001` and `1001`, or `É1` and `é1`.
 
 ## Using the library
 

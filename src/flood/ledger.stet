@@ -2,6 +2,7 @@
 pub module
 
 import csv
+import unicode
 import ./money { Amount, Usd }
 import ./policy { Coverage }
 import ./spreadsheet { line_of_row, read_rows }
@@ -91,11 +92,17 @@ fn check_repeats(payments: [Payment]) {
 }
 
 // One check may cover both coverages, and a refund may have its payment's reference.
-fn Payment.key(self) -> (Text, Coverage, Kind) { (without_spaces(@reference), @coverage, @kind) }
+fn Payment.key(self) -> (Text, Coverage, Kind) { (normalized(@reference), @coverage, @kind) }
 
-fn without_spaces(reference: Str) -> Str { reference.trim_chars(spaces) }
+// What all the ways of writing one reference have in common. It's empty for one of just zeros.
+fn normalized(reference: Str) -> Text {
+  without_spaces(reference).trim_start_chars("0").lower_ascii()
+}
 
-const spaces = ascii_set(" \t")
+// `is_space` has the no-break spaces, but not the two that have no width.
+fn without_spaces(reference: Str) -> Str {
+  unicode.trim_where(reference, c => c.is_space() or c is '\u{200b}' | '\u{feff}')
+}
 
 // In cents, and wide enough for any list.
 fn total(payments: [Payment], coverage: Coverage, kind: Kind) -> i128 {
@@ -133,7 +140,7 @@ pub spec fn add_up(payments: [Payment]) -> Bool {
 
 pub spec fn are_distinct(payments: [Payment]) -> Bool {
   every later in 0..payments.size, at in 0..later {
-    without_spaces(payments[at].reference) != without_spaces(payments[later].reference)
+    normalized(payments[at].reference) != normalized(payments[later].reference)
       or payments[at].coverage != payments[later].coverage
       or payments[at].kind != payments[later].kind
   }

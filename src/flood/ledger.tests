@@ -66,10 +66,12 @@ test "an amount with a point for thousands is never counted" (
   }
 }
 
-test "references are compared exactly, without the spaces around them" {
+test "references are the same apart from surrounding spaces, leading zeros and A to Z" {
   first = "a1,building,payment,5"
-  expect listed([first, each("a1", " a1\t", `" a1 "`) + ",building,payment,3"]) == repeated_on(3)
-  expect listed([first, each("A1", "a01", "a 1") + ",building,payment,3"]) == "8.00 and 0.00"
+  expect listed([first, each("a1", " a1\t", `" a1 "`, "A1", "0a1") + ",building,payment,3"])
+    == repeated_on(3)
+  expect listed([first, each("a01", "a 1", "a10") + ",building,payment,3"]) == "8.00 and 0.00"
+  expect listed(["é1,building,payment,5", "É1,building,payment,3"]) == "8.00 and 0.00"
 }
 
 test "a repeated row's line counts blank rows, and the lines of earlier cells" {
