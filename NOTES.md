@@ -2,7 +2,7 @@
 
 ## Open questions
 SPEC.md is a brief, so these are decided here until the owner says otherwise.
-- **Is anything `not spent` on a finished item whose wear is within the waiver?** Taken as no. Its wear was payable before it was finished, so that cut would lower what's payable now, against rule 13. With a waiver of 100, a lamp that's claimed at 200, with 100 of wear, keeps all 200 even if it cost 120. Each run stands alone, so that goes for an item that's finished when it's first listed, too. It costs the pool at most the waiver for each item.
+- **Is a zero-width space one of the "spaces of any kind" around a reference?** Taken as yes, for U+200B and U+FEFF, though Unicode doesn't call them white space. Nobody can see one, so a check would count twice with nothing to show why. Other invisible characters still tell two references apart.
 
 ## Rules that must always hold
 1. Every cent that I claim for an item is paid, held back or disallowed, and none of those is negative.
@@ -18,7 +18,7 @@ SPEC.md is a brief, so these are decided here until the owner says otherwise.
 11. One pair of stray quotes, in rows that have all their cells, never joins two of my items or payments into one. A row can still be lost with no warning in these three cases, which the owner has accepted.
     - The first row is also short of cells. Under `…,room,notes`, a row that ends `no,"` swallows one that ends `no,",wet`.
     - A second pair of quotes hides a comma. Under `…,room,owner,notes`, a row that ends `no,",","` swallows one that ends `no,Den,",wet`.
-    - A quote opens in the header, and closes in an earlier column of the last row. A header that ends `,"room` swallows an only row that begins `TV 55",`, and the claim is settled with no items.
+    - A quote opens in the header, and closes in an earlier column of the last row. That swallows every row, so it can lose several. A header that ends `,"room` swallows an only row that begins `TV 55",`, and the claim is settled with no items.
 12. Spending less than I claimed costs me no more than the shortfall, and never an item's cash value. Spending more adds nothing.
 13. Finishing a repair, whatever I spent, or closing my claim never lowers what's payable now.
 14. Closing my claim disallows all that's held, and changes no amount paid.
@@ -37,6 +37,7 @@ SPEC.md is a brief, so these are decided here until the owner says otherwise.
 - A deductible comes after the category limits and before the policy's limit. So a large enough loss is paid the policy's whole limit, but a claim for one category alone is paid at most that category's limit less the deductible.
 - Repairs wear as replacements do, and what's held is the wear. Where the policy covers actual cash value, wear is disallowed and nothing is held.
 - The waiver is compared with each item's own wear, rounded to the cent, before the basement rule or any later cut. A cent more, and all of that wear is held. Wear at actual cash value is never waived.
+- Nothing is `not spent` on a finished item whose wear is within the waiver, since that cut would lower what was payable before it was finished, against rule 13. With a waiver of 100, a lamp that's claimed at 200, with 100 of wear, keeps all 200 even if it cost 120. That goes for an item that's finished when it's first listed, too.
 - A limit comes out of what's held first, and a deductible out of what's paid now first. So a coverage's payment now is what it would be if unfinished items were insured at cash value, apart from those whose wear is waived.
 - Items share a limit's cut or a deductible in proportion to the amounts that it comes out of. Odd cents go to the largest remainders, and then to the earlier item.
 - Two limits on the same categories are applied in the order that the tables list them.
@@ -53,4 +54,4 @@ SPEC.md is a brief, so these are decided here until the owner says otherwise.
 - An unknown JSON field is refused. The items need each of their seven columns once, and the payments each of their four, in any order. Other columns are ignored, even if they share a name.
 - A refund needn't have the reference of a payment. It's only compared with its coverage's total.
 - The spaces around a reference are Unicode's white space, which includes line breaks, and the zero-width spaces U+200B and U+FEFF. They come off before the leading zeros do, so `0 1` isn't `1`. Around any other cell, only plain spaces and tabs are left out.
-- An option that's given twice is a wrong command line. So all of a claim's payments have to be in one file.
+- A second `--payments` is a wrong command line, so all of a claim's payments have to be in one file. `--close` may be given twice.

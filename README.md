@@ -55,6 +55,8 @@ When repairs are done, mark those items finished and settle again. "Payable now"
 
 The coverages never offset each other, since a building check also goes to the lender. NOTES.md has the finer rules, and the open questions.
 
+**Keep each claim with the tables that it was first settled under.** Nothing records those tables, or a closing. So a waiver that's added or raised later makes money due on a closed claim, if it's run again with the new tables. Pay the example's 10,500.00 and close it, and a waiver of 2000 then makes 1,500.00 due.
+
 ## The files
 
 example/ has one of each. They have to be in UTF-8. Amounts are dollars, with no $ or commas. Amounts, ages and percentages may have two decimal places.
@@ -166,7 +168,7 @@ Proved, for each item that `read_items` returns:
 Only tested, by examples and against a plain model of each item's account:
 - Each item's own share of a limit or a deductible, who gets the odd cents, the limit's name on a cut, and the order of the cuts. The generated claims have any tree of limits over up to four categories in each coverage, and up to twelve items.
 
-Only tested, with two stray quotes at every pair of places in three whole rows: the list is refused, or keeps all its items or payments. Rows can still be lost with no warning if a quote opens in the header, a row is also short of cells, or there's a second pair of quotes. NOTES.md has those cases.
+Only tested, with two stray quotes at every pair of places in three whole rows: the list is refused, or keeps all its items or payments. Rows can still be lost with no warning if a quote opens in the header, which can swallow several, or if a row is also short of cells or there's a second pair of quotes. NOTES.md has those cases.
 
 Only tested, mostly by examples: which reason a refusal gives and which file and line it names, reading the files, the command's options, the printed statement, the exit codes and using the library from another project.
 

@@ -278,6 +278,10 @@ test "closing lapses what's held, and changes no other item" with scenarios {
   })
 }
 
+test "--close may be given twice" with scenarios {
+  with_example(() => { expect printed("--close --close") == printed("--close") })
+}
+
 const advance: List<Str> = ["1001,building,payment,2000", "1001,contents,payment,5000"]
 
 fn write_payments(rows: [Str]) {
