@@ -529,8 +529,8 @@ const finished_walls = "Hall walls,drywall,ground_floor,20,10000,14000,yes"
 test "a heading that's almost `spent` is refused, even beside it or with no rows" with scenarios {
   heading = each("Spent", "SPENT", "amount_spent", "Spent ($)", "spent\u{a0}")
   misheaded = refused(
-    "items: a heading has the word `spent` in it, so head that column just `spent`, "
-      + "or avoid that word, on line 1"
+    "items: a heading has an optional column's name in it "
+      + "(head the column `spent`, or avoid that word), on line 1"
   )
   with_example(() => {
     write_items(["{finished_walls},7000"], ",{heading}")

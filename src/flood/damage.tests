@@ -216,8 +216,8 @@ test "in every column of numbers, a third digit after the point is refused" (
   }
 }
 
-const misheaded = "a heading has the word `spent` in it, so head that column just `spent`, "
-  + "or avoid that word, on line 1"
+const misheaded = "a heading has an optional column's name in it "
+  + "(head the column `spent`, or avoid that word), on line 1"
 
 test "what was spent is read or refused, whatever capitals and words its heading has" (
   words: Text,

@@ -6,7 +6,7 @@ import system
 internal fn read_rows<Row: csv.Csv + Owned>(
   text: Str,
   number_columns: [Str],
-  optional_columns: [Literal] = [],
+  optional_columns: [Str] = [],
 ) -> List<Row> {
   check_joined_rows(text)
   check_header(text, csv.column_names<Row>(), optional_columns)
@@ -54,7 +54,7 @@ fn check_joined_rows(text: Str) {
   }
 }
 
-fn check_header(text: Str, names: [Text], optional_columns: [Literal]) {
+fn check_header(text: Str, names: [Text], optional_columns: [Str]) {
   var header = csv.reader(text, ',')
   _ = header.next()
 
@@ -75,7 +75,8 @@ fn check_header(text: Str, names: [Text], optional_columns: [Literal]) {
       fail csv.RecordError {
         column: "",
         line: header.line,
-        message: "a heading has the word `{name}` in it, so head that column just `{name}`, or avoid that word",
+        message: "a heading has an optional column's name in it",
+        hint: "head the column `{name}`, or avoid that word",
       }
     }
   }
