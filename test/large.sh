@@ -1,6 +1,7 @@
 #!/bin/sh
 # Settles 100,000 items under three nested limits with the built program, $PROGRAM. Then closes
 # the claim, with what was spent and 100,000 earlier payments, and settles it with a waiver.
+# Last, it adds slips to those lists.
 set -eu
 
 cat > tables.json <<'END'
@@ -85,3 +86,21 @@ Held until repairs are finished: 0.00
 END
 tail -n 2 statement.txt | diff expected -
 test "$(grep -c 'not spent' statement.txt)" = 0
+
+# One slip at the end of a long list is found, with its line.
+refused() {
+  message=$1
+  shift
+  status=0
+  "$PROGRAM" tables.json policy.json "$@" > statement.txt 2> error.txt || status=$?
+  test "$status" = 1
+  test ! -s statement.txt
+  grep -q "$message, on line 100002\$" error.txt
+}
+
+{ cat items.csv; echo 'Print,art,upper_floor,1,,25000.91,yes'; } > slip.csv
+refused 'slip.csv: this row and line 100001 are alike.*' slip.csv
+{ cat items.csv; echo 'Print,art,upper_floor,1,,2.000,no'; } > slip.csv
+refused 'slip.csv: replacement_cost: has more than two digits.*' slip.csv
+{ cat payments.csv; echo '001,building,payment,101'; } > slip.csv
+refused 'slip.csv: an earlier row has the same reference.*' items.csv --payments slip.csv

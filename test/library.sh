@@ -96,6 +96,20 @@ test "a waiver can be set by hand" {
   expect (ring.paid, ring.held) == (700, 0)
 }
 
+test "values that a file can't give are settled if they're built by hand" {
+  ring = Item { ..lost("rings"), age_years: 2022 }
+  pool = Tables { ..limit_on("rings"), limits: [Limit { name: "art", amount: 1, categories: Set() }] }
+  settled = settle([ring, Item { ..ring, is_finished: true }], Policy { ..cover, building_value: 0 }, pool)
+  expect (settled.totals().paid, settled.totals().held) == (1300, 400)
+  expect read_tables(tables_json.replace(`["jewelry"]`, "[]")) fails Flaw.no_categories("jewelry")
+}
+
+test "a check that's built by hand is a repeat however its reference is written" {
+  check = Payment { reference: "EFT-7", coverage: :contents, kind: :payment, amount: 600 }
+  again = Payment { ..check, reference: "0eft-7\u{a0}" }
+  expect Ledger.new([check, again]) fails Discrepancy.repeated(2)
+}
+
 fn refusal(item: Item, pool: Tables) -> Text {
   _ = settle([item], cover, pool) catch e { return "{e}" }
   "settled"
