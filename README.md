@@ -121,9 +121,9 @@ For earlier payments, pool/settlement/ledger has `read_payments(text)`, and `Led
 
 ## What's proved, and what's tested
 
-The proofs are about the library's arithmetic. They start at the `Item`, `Policy`, `Tables` and `Payment` records, and stop at the numbers that `settle`, `close`, `totals` and `balance` give. Reading your files, following the command's options and printing the statement are only tested. So a statement can be wrong if a row or a column wasn't read as you meant it, as when `spent` is headed `invoice`.
+The proofs are about the library's arithmetic. They start at the `Item`, `Policy`, `Tables` and `Payment` records, and stop at the numbers that `settle`, `close`, `totals` and `balance` give. Apart from a few rules on what the readers return, reading your files, following the command's options and printing the statement are only tested. So a statement can be wrong if a row or a column wasn't read as you meant it, as when `spent` is headed `invoice`.
 
-The claims are on those four functions, on `read_items`, on `Line` and `Ledger.new`, and in src/flood/laws.stet. The amounts that they compare with are defined in worth.stet, entitlement.stet, guarantees.stet and ledger.stet.
+The claims are on those four functions, on `read_items`, `read_policy` and `read_tables`, on `Line` and `Ledger.new`, and in src/flood/laws.stet. The amounts that they compare with are defined in worth.stet, entitlement.stet, guarantees.stet and ledger.stet, and a copied row in damage.stet.
 
 Proved, for every call of `settle`:
 - It refuses a claim exactly if the tables' limits are unsound, the building's limit is above the most that the pool sells, an item's category isn't in the tables, or the total cost is too large to count. Limits are unsound if they overlap without nesting, mix the coverages or list an unknown category.
@@ -157,13 +157,17 @@ Proved, for closing:
 - All that's held for each item is disallowed as lapsed. No amount paid changes, and nor does the amount disallowed for any other reason. It never panics.
 
 Proved, for earlier payments:
-- `Ledger.new` refuses them exactly if two rows have the same reference, coverage and kind, a coverage had more refunded than paid, or their total is too large to count. It never panics. Which spaces are left out of a reference is only tested.
+- `Ledger.new` refuses them exactly if two rows have the same reference, coverage and kind, a coverage had more refunded than paid, or their total is too large to count. It never panics. Which references count as the same, whatever their spaces, zeros and capitals, is only tested.
 - Each coverage's already paid, due now, still held and overpaid are exactly as defined above, whether the claim is open or closed. The whole claim's are the two coverages' added up.
 - For each coverage, already paid, due now and still held, less overpaid, is exactly what its items are paid and held. None is negative, and nothing is overpaid while anything is due or still held.
 - Once what's due is paid and listed, and that list isn't refused, nothing is due for the same settlement. What's still held and overpaid don't change.
 
-Proved, for each item that `read_items` returns:
-- If it has a cost above zero, it isn't claimed at zero. That's checked on every row, as it's read, and not for an `Item` that you build yourself.
+Proved, for what the readers return. Each rule is checked whenever a file is read, and not for records that you build yourself:
+- An item that has a cost above zero isn't claimed at zero, and no item's age is above 1000.
+- No finished item has the same description, category, location, age and costs as an unfinished one.
+- A building whose limit is above zero has a value above zero, and every limit in the tables has a category.
+
+That other files are accepted, and read as they were written, is only tested. So are the rules on a heading that's almost `spent` and on a third digit after a point, by examples and with generated headings and numbers.
 
 Only tested, by examples and against a plain model of each item's account:
 - Each item's own share of a limit or a deductible, who gets the odd cents, the limit's name on a cut, and the order of the cuts. The generated claims have any tree of limits over up to four categories in each coverage, and up to twelve items.
