@@ -700,3 +700,133 @@ test "other zeros tell two checks apart, and so do their coverages and kinds" wi
     expect balances()[2..] == ["Total 6,000.00 4,500.00 4,500.00 0.00", "Due now: 4,500.00"]
   })
 }
+
+const byte_order_mark = "\u{feff}"
+const payments_csv: Str = embed "../example/payments.csv"
+
+test "any file may begin with a byte order mark, and a list's lines may end in CR LF"
+    with scenarios {
+  with_example(() => {
+    write_file("payments", payments_csv)
+    plain = settle_with_payments()
+    write_file("tables", "{byte_order_mark}{tables_json}")
+    write_file("policy", "{byte_order_mark}{policy_json}")
+    write_file("items", "{byte_order_mark}{items_csv.replace("\n", "\r\n")}")
+    write_file("payments", "{byte_order_mark}{payments_csv.replace("\n", "\r\n")}")
+    expect settle_with_payments() == plain
+    expect balances().last() == "Due now: 4,000.00"
+  })
+}
+
+test "`spent` is read as the first heading, after a byte order mark" with scenarios {
+  with_example(() => {
+    write_file("items", "{byte_order_mark}spent,{header}\n7000,{finished_walls}\n")
+    expect pays_now("3,750.00")
+  })
+}
+
+fn write_walls_finished(answer: Str) {
+  write_file("items", items_csv.replace("14000,no", "14000,{answer}"))
+}
+
+test "`finished` may be any plain yes or no, and nothing else" with scenarios {
+  with_example(() => {
+    for answer in ["YES", "y", "TRUE", "1"] {
+      write_walls_finished(answer)
+      expect_ending("13,500.00", "1,500.00")
+    }
+
+    for answer in ["No", "n", "FALSE", "0"] {
+      write_walls_finished(answer)
+      expect settle_files() == CommandResult { stdout: expected_statement }
+    }
+
+    write_walls_finished("done")
+    expect settle_files() == refused("items: finished: must be true or false, on line 4")
+  })
+}
+
+test "a heading with other capitals is ignored, but one with a line break is a repeat"
+    with scenarios {
+  row = "Sofa,furniture,ground_floor,0,,4000,no,art"
+  with_example(() => {
+    write_items([row], ",Category")
+    expect pays_now("3,500.00")
+    write_items([row], ",\"category\n\"")
+    expect settle_files() == refused("items: two columns have the same name, on line 1")
+  })
+}
+
+test "a file that isn't UTF-8 exits with 2" with scenarios {
+  with_example(() => {
+    (before, after) = items_csv.cut_text("Sofa")
+    latin_1: List<u8> = ['C', 'a', 'n', 'a', 'p', 0xe9]
+    write_file("items", concat([before, latin_1, after else ""]))
+    expect settle_files()
+      == CommandResult { exit_code: 2, stderr: "flood: items: it isn't UTF-8 text\n" }
+  })
+}
+
+test "a row that's a cell short, or a cell too long, is refused" with scenarios {
+  row = each("Bed,furniture,ground_floor,0,,1000", "Bed,furniture,ground_floor,0,,1,000,no")
+  with_example(() => {
+    write_file("items", "{items_csv}{row}\n")
+    expect settle_files()
+      == refused("items: a row has a different number of cells than the header, on line 10")
+  })
+}
+
+test "costs that are too large to count are blamed on the items" with scenarios {
+  with_example(() => {
+    write_items(["A,art,ground_floor,0,,92233720368547758.07,no", "B,art,ground_floor,0,,0.01,no"])
+    expect settle_files() == refused("items: the items' costs add up to more than can be counted")
+  })
+}
+
+test "a coverage with a limit of 0 pays nothing" with scenarios {
+  with_example(() => {
+    write_file("policy", policy_json.replace("40000", "0"))
+    expect_ending("6,000.00", "4,500.00")
+    expect printed()[6]
+      == "6 Sofa replace 4,000.00 0.00 0.00 4,000.00 wear 2,000.00; deductible 200.00; policy limit 1,800.00"
+
+    write_file("policy", policy_json.replace("150000", "0"))
+    expect_ending("4,500.00", "0.00")
+    expect printed()[2] == "2 Furnace replace 4,000.00 0.00 0.00 4,000.00 underinsurance 4,000.00"
+  })
+}
+
+test "two limits may have the same name, and each makes its own cut" with scenarios {
+  with_example(() => {
+    write_file("tables", tables_json.replace(`"name": "jewelry"`, `"name": "valuables"`))
+    expect pays_now("10,500.00")
+    expect printed()[7]
+      == "7 Ring replace 1,800.00 562.50 0.00 1,237.50 valuables limit 800.00; valuables limit 375.00; deductible 62.50"
+  })
+}
+
+test "a waiver, spending, closing and payments work together, with the options first"
+    with scenarios {
+  with_example(() => {
+    write_waiver("2000")
+    finished = items_csv
+      .replace("\n", ",\n")
+      .replace("finished,", "finished,spent")
+      .replace("5200,4000,no,", "5200,4000,yes,1000")
+      .replace("14000,no,", "14000,yes,7000")
+    write_file("items", finished)
+    write_file("payments", payments_csv)
+    expect run_command("--close --payments=payments tables policy items")
+      == run_command("tables policy items --payments payments --close")
+    expect printed("--payments payments --close")[2..4] == [
+      "2 Furnace replace 4,000.00 2,538.46 0.00 1,461.54 underinsurance 1,000.00; deductible 461.54",
+      "3 Hall walls repair 10,000.00 4,442.31 0.00 5,557.69 not spent 3,000.00; underinsurance 1,750.00; deductible 807.69",
+    ]
+    expect balances("--close") == [
+      "Building 2,000.00 6,250.00 0.00 0.00",
+      "Contents 5,000.00 0.00 0.00 500.00",
+      "Total 7,000.00 6,250.00 0.00 500.00",
+      "Due now: 6,250.00",
+    ]
+  })
+}
