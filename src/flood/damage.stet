@@ -3,7 +3,7 @@ pub module
 
 import csv
 import ./money { Amount }
-import ./spreadsheet { line_of_row, read_rows }
+import ./spreadsheet { Sheet }
 
 pub type Years = Decimal(2) where it >= 0, "can't be negative"
 pub type Location = basement | ground_floor | upper_floor
@@ -56,12 +56,13 @@ pub fn read_items(text: Str) -> List<Item> fails csv.ParseError | csv.RecordErro
   claim if succeeds { not has_copied_row(result) }
 
   number_columns: List<Str> = ["age_years", "repair_cost", "replacement_cost", "spent"]
-  items = read_rows<ListedItem>(text, number_columns, optional_columns: ["spent"])
+  sheet = Sheet.new(text)
+  items = sheet.read_rows<ListedItem>(number_columns, optional_columns: ["spent"])
   if find_copied_row(items) is some((earlier, later)) {
-    other_line = line_of_row(text, earlier + 1)
+    other_line = sheet.line_of_row(earlier)
     fail csv.RecordError {
       column: "",
-      line: line_of_row(text, later + 1),
+      line: sheet.line_of_row(later),
       message: "this row and line {other_line} are alike, but only one is finished, so delete the old row or tell the two apart in the description",
     }
   }

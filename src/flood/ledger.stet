@@ -5,7 +5,7 @@ import csv
 import unicode
 import ./money { Amount, Usd }
 import ./policy { Coverage }
-import ./spreadsheet { line_of_row, read_rows }
+import ./spreadsheet { Sheet }
 
 pub type Kind = payment | refund  // An advance is a payment.
 pub type Reference = Text where not without_spaces(it).is_empty(), "can't be empty"
@@ -35,11 +35,12 @@ Discrepancy is Shown {
 
 // Reads CSV that has a header row, and a column for each of a payment's fields.
 pub fn read_payments(text: Str) -> Ledger fails csv.ParseError | csv.RecordError | Discrepancy {
-  payments = read_rows<Payment>(text, number_columns: ["amount"])
+  sheet = Sheet.new(text)
+  payments = sheet.read_rows<Payment>(number_columns: ["amount"])
   Ledger.new(payments) catch Discrepancy.repeated(number) {
     fail csv.RecordError {
       column: "",
-      line: line_of_row(text, number),
+      line: sheet.line_of_row(number - 1),
       message: "an earlier row has the same reference, coverage and kind",
     }
   }

@@ -2,31 +2,42 @@
 import csv
 import system
 
-// Finds each field's column by its name in the header, and ignores the other columns.
-internal fn read_rows<Row: csv.Csv + Owned>(
+// A list whose header has been read.
+internal type Sheet {
   text: Str,
+  header: csv.Reader,  // This stays at the header. A copy of it goes on to the rows.
+}
+
+internal fn Sheet.new(text: Str) -> Sheet {
+  var header = csv.reader(text, ',')
+  _ = header.next()  // An empty text has no headings, so `read_rows` finds its columns missing.
+  Sheet { text, header }
+}
+
+// Finds each field's column by its name in the header, and ignores the other columns.
+internal fn Sheet.read_rows<Row: csv.Csv + Owned>(
+  self,
   number_columns: [Str],
   optional_columns: [Str] = [],
 ) -> List<Row> {
-  check_joined_rows(text)
-  check_header(text, csv.column_names<Row>(), optional_columns)
+  @check_joined_rows()
+  @check_repeated_headings(csv.column_names<Row>())
+  @check_optional_headings(optional_columns)
   options = csv.Options {
     header_rules: csv.HeaderRules { duplicate_names: :first },
     max_row_bytes: system.no_limit,
   }
 
   records = csv.RecordOptions { allow_missing: optional_columns, trim_cells: true }
-  rows = csv.decode_with<Row>(text, options, records: records)
-  check_places(text, number_columns)
+  rows = csv.decode_with<Row>(@text, options, records: records)
+  @check_places(number_columns)
   rows
 }
 
-// The line on which one of the rows from `read_rows` starts. Those are numbered from 1, and leave
-// out the header and any row of blank cells.
-internal fn line_of_row(text: Str, number: Int) -> Int {
-  var rows = csv.reader(text, ','), seen = 0
-  _ = rows.next()
-  while seen < number and rows.next() {
+// The line on which `read_rows()[at]` starts. That list leaves out any row of blank cells.
+internal fn Sheet.line_of_row(self, at: Int) -> Int {
+  var rows = copy @header, seen = 0
+  while seen <= at and rows.next() {
     if not rows.row.all(cell => cell.is_blank()) { seen += 1 }
   }
 
@@ -35,12 +46,11 @@ internal fn line_of_row(text: Str, number: Int) -> Int {
 
 // Two stray quotes in one column are valid CSV, in which all that's between them is one cell. That
 // cell has the end of one row and the start of another, so it has a whole row's commas.
-fn check_joined_rows(text: Str) {
-  if not text.has('"') { return }  // Only a quoted cell can have a line break.
+fn Sheet.check_joined_rows(self) {
+  if not @text.has('"') { return }  // Only a quoted cell can have a line break.
 
-  var rows = csv.reader(text, ',')
-  if not rows.next() { return }
-  commas = rows.row.size - 1
+  commas = @header.row.size - 1
+  var rows = copy @header
   loop {
     if rows.row.any(cell => (cell.has('\n') or cell.has('\r')) and cell.count(",") >= commas) {
       fail csv.RecordError {
@@ -54,27 +64,28 @@ fn check_joined_rows(text: Str) {
   }
 }
 
-fn check_header(text: Str, names: [Text], optional_columns: [Str]) {
-  var header = csv.reader(text, ',')
-  _ = header.next()
-
-  // Ignored columns may share a name. One that's read may not, since either of the two could be
-  // meant.
+// Ignored columns may share a name. One that's read may not, since either of the two could be
+// meant. `trim` takes off more than `as_read` does, so a name with a line break beside it is a
+// repeat too. It wouldn't be read, but it looks the same in a spreadsheet.
+fn Sheet.check_repeated_headings(self, names: [Text]) {
   for name in names {
-    if header.row.count(heading => heading.trim() == name) > 1 {
-      fail csv.ParseError { line: header.line, kind: :duplicate_column }
+    if @header.row.count(heading => heading.trim() == name) > 1 {
+      fail csv.ParseError { line: @header.line, kind: :duplicate_column }
     }
   }
+}
 
-  // A slip in a needed column's heading leaves that column missing. An optional one would just be
-  // ignored.
-  for name in optional_columns {
-    if header.row.any(
-      heading => heading.lower_ascii().contains(name) and trimmed(heading) != name
+// A slip in a needed column's heading leaves that column missing. An optional one would just be
+// ignored. So only a heading that will really be read may have its name, and one with a line break
+// beside the name won't be.
+fn Sheet.check_optional_headings(self, names: [Str]) {
+  for name in names {
+    if @header.row.any(
+      heading => heading.lower_ascii().contains(name) and as_read(heading) != name
     ) {
       fail csv.RecordError {
         column: "",
-        line: header.line,
+        line: @header.line,
         message: "a heading has an optional column's name in it",
         hint: "head the column `{name}`, or avoid that word",
       }
@@ -84,12 +95,11 @@ fn check_header(text: Str, names: [Text], optional_columns: [Str]) {
 
 // A Decimal is read by its value, so 2.000 would be two dollars. It probably means two thousand.
 // The rows have to have been decoded, so that each cell is known to have a heading.
-fn check_places(text: Str, number_columns: [Str]) {
-  if not has_third_place(text) { return }  // This saves reading most lists again.
+fn Sheet.check_places(self, number_columns: [Str]) {
+  if not has_third_place(@text) { return }  // This saves reading most lists again.
 
-  var rows = csv.reader(text, ',')
-  _ = rows.next()
-  names = rows.row.map(heading => Text(trimmed(heading)))
+  names = @header.row.map(heading => Text(as_read(heading)))
+  var rows = copy @header
   while rows.next() {
     for at, cell in rows.row {
       if has_third_place(cell) and number_columns.has(names[at]) {
@@ -111,7 +121,7 @@ fn has_third_place(text: Str) -> Bool {
   false
 }
 
-// A heading or a cell as `trim_cells` reads it. `trim` would take off line breaks too.
-fn trimmed(cell: Str) -> Str { cell.trim_chars(padding) }
+// A heading as `trim_cells` reads it, without the plain spaces and tabs around it.
+fn as_read(heading: Str) -> Str { heading.trim_chars(padding) }
 
 const padding = ascii_set(" \t")
