@@ -6,7 +6,11 @@ set -eu
 project=$(cd "$(dirname "$0")/.." && pwd)
 stet new caller tool empty > /dev/null
 cd caller
-stet add "$project/src/flood" pool/settlement
+stet add "$project/src/flood" pool/settlement > added.txt 2>&1 || { cat added.txt; exit 1; }
+
+# A new user isn't given any of the library's lines to read.
+if grep 'to read:' added.txt; then exit 1; fi
+rm added.txt
 cp "$project"/example/* src/
 
 cat > src/main.stet <<'END'
@@ -16,6 +20,7 @@ import pool/settlement/ledger { Discrepancy, Ledger, Payment, read_payments }
 import pool/settlement/line { Cut }
 import pool/settlement/money { Amount }
 import pool/settlement/policy { Policy, Terms, read_policy }
+import pool/settlement/slip { Slip }
 import pool/settlement/statement { statement }
 import pool/settlement/tables { Category, Flaw, Limit, Tables, read_tables }
 
@@ -122,6 +127,13 @@ test "a refusal can be told apart, and shown" {
     == `item 1 has the category "boats", which isn't in the tables`
   expect refusal(lost("rings"), limit_on("ring"))
     == `the limit "jewelry" lists "ring", which isn't a category`
+}
+
+test "a slip in a list can be told apart, and shown" {
+  slip = Slip { line: 4, kind: :repeated_payment }
+  expect read_payments("{payments_csv}1001,building,payment,5\n")
+    fails Slip { line: 4, kind: :repeated_payment }
+  expect "{slip}" == "an earlier row has the same reference, coverage and kind, on line 4"
 }
 END
 

@@ -3,6 +3,7 @@ pub module
 
 import csv
 import ./money { Amount }
+import ./slip { Slip }
 import ./spreadsheet { Sheet }
 
 pub type Years = Decimal(2) where it >= 0, "can't be negative"
@@ -39,7 +40,7 @@ fn Item.has_zero_beside_cost(self) -> Bool {
 }
 
 // Reads CSV that has a header row, and a column for each of an item's fields. It may lack `spent`.
-pub fn read_items(text: Str) -> List<Item> fails csv.ParseError | csv.RecordError {
+pub fn read_items(text: Str) -> List<Item> fails csv.ParseError | csv.RecordError | Slip {
   // A row that has a cost above zero is never claimed at zero.
   claim if succeeds {
     every item in result {
@@ -59,12 +60,7 @@ pub fn read_items(text: Str) -> List<Item> fails csv.ParseError | csv.RecordErro
   sheet = Sheet.new(text)
   items = sheet.read_rows<ListedItem>(number_columns, optional_columns: ["spent"])
   if find_copied_row(items) is some((earlier, later)) {
-    other_line = sheet.line_of_row(earlier)
-    fail csv.RecordError {
-      column: "",
-      line: sheet.line_of_row(later),
-      message: "this row and line {other_line} are alike, but only one is finished, so delete the old row or tell the two apart in the description",
-    }
+    fail Slip { line: sheet.line_of_row(later), kind: :copied_row(sheet.line_of_row(earlier)) }
   }
 
   items

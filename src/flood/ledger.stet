@@ -5,6 +5,7 @@ import csv
 import unicode
 import ./money { Amount, Usd }
 import ./policy { Coverage }
+import ./slip { Slip }
 import ./spreadsheet { Sheet }
 
 pub type Kind = payment | refund  // An advance is a payment.
@@ -34,15 +35,12 @@ Discrepancy is Shown {
 }
 
 // Reads CSV that has a header row, and a column for each of a payment's fields.
-pub fn read_payments(text: Str) -> Ledger fails csv.ParseError | csv.RecordError | Discrepancy {
+pub fn read_payments(text: Str) -> Ledger
+    fails csv.ParseError | csv.RecordError | Slip | Discrepancy {
   sheet = Sheet.new(text)
   payments = sheet.read_rows<Payment>(number_columns: ["amount"])
   Ledger.new(payments) catch Discrepancy.repeated(number) {
-    fail csv.RecordError {
-      column: "",
-      line: sheet.line_of_row(number - 1),
-      message: "an earlier row has the same reference, coverage and kind",
-    }
+    fail Slip { line: sheet.line_of_row(number - 1), kind: :repeated_payment }
   }
 }
 

@@ -57,12 +57,13 @@ test "an amount with a point for thousands is never counted" (
   thousands: Thousands,
   rest: Remainder,
 ) {
-  amount = "{thousands}.{each(rest, rest / 10 * 10).zero_pad(3)}"
-  row = "2,building,{each(Kind.all).name},{amount}"
-  expect read_payments("{header}1,building,payment,1000\n\n,,,\n{row}") fails csv.RecordError {
-    column: "amount",
-    line: 5,
-    ..,
+  digits = each(rest, rest / 10 * 10)
+  row = "2,building,{each(Kind.all).name},{thousands}.{digits.zero_pad(3)}"
+  text = "{header}1,building,payment,1000\n\n,,,\n{row}"
+  if digits % 10 == 0 {
+    expect read_payments(text) fails Slip { line: 5, kind: :third_place("amount") }
+  } else {
+    expect read_payments(text) fails csv.RecordError { column: "amount", line: 5, .. }
   }
 }
 

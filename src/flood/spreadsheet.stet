@@ -1,6 +1,7 @@
 // Reads the CSV that adjusters keep, by the same rules whatever it lists.
 import csv
 import system
+import ./slip { Slip }
 
 // A list whose header has been read.
 internal type Sheet {
@@ -53,11 +54,7 @@ fn Sheet.check_joined_rows(self) {
   var rows = copy @header
   loop {
     if rows.row.any(cell => (cell.has('\n') or cell.has('\r')) and cell.count(",") >= commas) {
-      fail csv.RecordError {
-        column: "",
-        line: rows.line,
-        message: "a stray quote may have joined rows, since a cell has a line break and a row's worth of commas",
-      }
+      fail Slip { line: rows.line, kind: :joined_rows }
     }
 
     if not rows.next() { return }
@@ -83,12 +80,7 @@ fn Sheet.check_optional_headings(self, names: [Str]) {
     if @header.row.any(
       heading => heading.lower_ascii().contains(name) and as_read(heading) != name
     ) {
-      fail csv.RecordError {
-        column: "",
-        line: @header.line,
-        message: "a heading has an optional column's name in it",
-        hint: "head the column `{name}`, or avoid that word",
-      }
+      fail Slip { line: @header.line, kind: :misheaded(name) }
     }
   }
 }
@@ -103,11 +95,7 @@ fn Sheet.check_places(self, number_columns: [Str]) {
   while rows.next() {
     for at, cell in rows.row {
       if has_third_place(cell) and number_columns.has(names[at]) {
-        fail csv.RecordError {
-          column: names[at],
-          line: rows.line,
-          message: "has more than two digits after its point, so leave out any mark for thousands",
-        }
+        fail Slip { line: rows.line, kind: :third_place(names[at]) }
       }
     }
   }
