@@ -1,5 +1,6 @@
 // These tests run the real main on a simulated machine, which starts with the example's files.
 import server/scenarios { CommandResult, run_command, write_file }
+import ./flood/refusals
 
 const tables_json: Str = embed "../example/tables.json"
 const policy_json: Str = embed "../example/policy.json"
@@ -17,8 +18,8 @@ fn with_example(scene: fn()) {
 
 fn settle_files() -> CommandResult { run_command("tables policy items") }
 
-fn refused(message: Str) -> CommandResult {
-  CommandResult { exit_code: 1, stderr: "flood: {message}\n" }
+fn refused(file: Str, problem: Str) -> CommandResult {
+  CommandResult { exit_code: 1, stderr: "flood: {file}: {problem}\n" }
 }
 
 test "the example's statement" with scenarios {
@@ -38,17 +39,17 @@ test "finishing the example's repairs releases what was held" with scenarios {
 test "bad items are refused, and nothing is printed" with scenarios {
   with_example(() => {
     write_file("items", items_csv.replace("5200", "-5200"))
-    expect settle_files() == refused("items: repair_cost: can't be negative, on line 3")
+    expect settle_files() == refused("items", "repair_cost: can't be negative, on line 3")
     write_file("items", items_csv.replace("heating", "boats"))
     expect settle_files()
-      == refused(`items: item 2 has the category "boats", which isn't in the tables`)
+      == refused("items", `item 2 has the category "boats", which isn't in the tables`)
   })
 }
 
 test "a bad policy is refused" with scenarios {
   with_example(() => {
     write_file("policy", policy_json.replace("1500,", "-1500,"))
-    expect settle_files() == refused(`policy: "building.deductible": can't be negative`)
+    expect settle_files() == refused("policy", `"building.deductible": can't be negative`)
   })
 }
 
@@ -56,8 +57,8 @@ test "bad tables are refused" with scenarios {
   with_example(() => {
     write_file("tables", tables_json.replace(`["jewelry"]`, `["jewelry", "furniture"]`))
     expect settle_files() == refused(
-      `tables: the limits "valuables" and "jewelry" share a category, `
-        + "but neither is inside the other"
+      "tables",
+      `the limits "valuables" and "jewelry" share a category, ` + "but neither is inside the other",
     )
   })
 }
@@ -87,7 +88,8 @@ fn write_house_claim(building_limit: Str) {
 
 fn above_maximum(limit: Str) -> CommandResult {
   refused(
-    "policy: the building limit of {limit} is above 250,000.00, which is the most that the pool sells"
+    "policy",
+    "the building limit of {limit} is above 250,000.00, which is the most that the pool sells",
   )
 }
 
@@ -127,10 +129,7 @@ test "a cost of zero beside a real cost is refused" with scenarios {
   )
   with_example(() => {
     write_items([row])
-    expect settle_files() == refused(
-      "items: one cost is zero and the other isn't, so leave a cost empty if that can't be done, "
-        + "on line 2"
-    )
+    expect settle_files() == refused("items", refusals.zero_beside_cost)
   })
 }
 
@@ -152,13 +151,6 @@ test "a free item, and a repair for a cent, are settled" with scenarios {
   })
 }
 
-fn joined_rows(line: Int) -> CommandResult {
-  refused(
-    "items: a stray quote may have joined rows, since a cell has a line break and a row's worth "
-      + "of commas, on line {line}"
-  )
-}
-
 test "ditto marks that join two rows are refused" with scenarios {
   with_example(() => {
     write_items(
@@ -169,7 +161,7 @@ test "ditto marks that join two rows are refused" with scenarios {
       ],
       ",room",
     )
-    expect settle_files() == joined_rows(3)
+    expect settle_files() == refused("items", refusals.joined_rows(3))
   })
 }
 
@@ -179,7 +171,7 @@ test "an unclosed quote and a later inch mark are refused" with scenarios {
       `"Oak table,furniture,ground_floor,0,,5000,no`,
       `TV 55",appliances,ground_floor,0,,1000,no`,
     ])
-    expect settle_files() == joined_rows(2)
+    expect settle_files() == refused("items", refusals.joined_rows(2))
   })
 }
 
@@ -189,7 +181,7 @@ test "a note of several lines is refused once it has as many commas as the heade
     write_items([first_line, `See arms, back, seat, legs"`], ",notes")
     expect pays_now("3,500.00")
     write_items([first_line, `See arms, back, seat, legs, frame"`], ",notes")
-    expect settle_files() == joined_rows(2)
+    expect settle_files() == refused("items", refusals.joined_rows(2))
   })
 }
 
@@ -251,10 +243,9 @@ test "what wasn't spent comes before the basement rule, and only at replacement 
 test "an amount spent is refused if it's negative, or the item isn't finished" with scenarios {
   with_example(() => {
     write_items(["Sofa,furniture,ground_floor,5,,4000,no,0"], ",spent")
-    expect settle_files()
-      == refused("items: an item that isn't finished can't have an amount spent, on line 2")
+    expect settle_files() == refused("items", refusals.spent_unfinished)
     write_items(["Sofa,furniture,ground_floor,5,,4000,yes,-1"], ",spent")
-    expect settle_files() == refused("items: spent: can't be negative, on line 2")
+    expect settle_files() == refused("items", "spent: can't be negative, on line 2")
   })
 }
 
@@ -364,32 +355,32 @@ test "a claim is carried from its advance to its last check" with scenarios {
 
 fn expect_refusal(rows: [Str], problem: Str) {
   write_payments(rows)
-  expect settle_with_payments() == refused("payments: {problem}")
+  expect settle_with_payments() == refused("payments", problem)
 }
 
 test "bad payments are refused, with the line if one row is at fault" with scenarios {
   with_example(() => {
     expect_refusal(
       ["1001,building,payment,2000", "1001,building,payment,300"],
-      "an earlier row has the same reference, coverage and kind, on line 3",
+      refusals.repeated_payment(3),
     )
-    expect_refusal(["1001,building,payment,0"], "amount: must be above zero, on line 2")
-    expect_refusal([",building,payment,5"], "reference: can't be empty, on line 2")
+    expect_refusal(["1001,building,payment,0"], refusals.amount_not_positive)
+    expect_refusal([",building,payment,5"], refusals.empty_reference)
     expect_refusal(
       ["1001,garage,payment,5"],
       "coverage: must be one of the allowed values (building, contents), on line 2",
     )
     expect_refusal(
       ["1001,building,payment,2000", "R1,contents,refund,0.01"],
-      "more was refunded than paid for the contents",
+      refusals.over_refunded("contents"),
     )
     expect_refusal(
       ["A,building,payment,92233720368547758.07", "B,contents,payment,0.01"],
-      "the payments add up to more than can be counted",
+      refusals.payments_too_large,
     )
     expect_refusal(
       [`"1001,building,payment,2000`, `1002",building,payment,300`],
-      "a stray quote may have joined rows, since a cell has a line break and a row's worth of commas, on line 2",
+      refusals.joined_rows(2),
     )
   })
 }
@@ -517,10 +508,10 @@ test "a waived item that's paid, and then finished for less, isn't overpaid" wit
 test "a waiver that's negative, or has a fraction of a cent, is refused" with scenarios {
   with_example(() => {
     write_waiver("-1")
-    expect settle_files() == refused(`tables: "holdback_waived_up_to": can't be negative`)
+    expect settle_files() == refused("tables", `"holdback_waived_up_to": can't be negative`)
     write_waiver("100.005")
     expect settle_files()
-      == refused(`tables: "holdback_waived_up_to": must have at most 2 digits after the point`)
+      == refused("tables", `"holdback_waived_up_to": must have at most 2 digits after the point`)
   })
 }
 
@@ -528,15 +519,11 @@ const finished_walls = "Hall walls,drywall,ground_floor,20,10000,14000,yes"
 
 test "a heading that's almost `spent` is refused, even beside it or with no rows" with scenarios {
   heading = each("Spent", "SPENT", "amount_spent", "Spent ($)", "spent\u{a0}")
-  misheaded = refused(
-    "items: a heading has an optional column's name in it "
-      + "(head the column `spent`, or avoid that word), on line 1"
-  )
   with_example(() => {
     write_items(["{finished_walls},7000"], ",{heading}")
-    expect settle_files() == misheaded
+    expect settle_files() == refused("items", refusals.misheaded)
     write_items([], ",spent,{heading}")
-    expect settle_files() == misheaded
+    expect settle_files() == refused("items", refusals.misheaded)
   })
 }
 
@@ -554,18 +541,11 @@ test "`spent` is read, but not another heading, or `Spent` in the payments" with
   })
 }
 
-fn copied_row(earlier: Int, later: Int) -> CommandResult {
-  refused(
-    "items: this row and line {earlier} are alike, but only one is finished, so delete the old row "
-      + "or tell the two apart in the description, on line {later}"
-  )
-}
-
 test "a row that's copied to mark it finished is refused, until the old row goes" with scenarios {
   row = each(finished_walls, "Hall walls,drywall,ground_floor,20.0,10000.00,14000,yes")
   with_example(() => {
     write_file("items", "{items_csv}{row}\n")
-    expect settle_files() == copied_row(4, 10)
+    expect settle_files() == refused("items", refusals.copied_row(4, 10))
     write_file("items", "{items_csv}{row}\n".replace("{items_csv.lines()[3]}\n", ""))
     expect_ending("13,500.00", "1,500.00")
   })
@@ -580,9 +560,9 @@ test "alike rows are separate items, unless only some are finished" with scenari
     }
 
     write_items(["{chair},yes", "{chair},no"])
-    expect settle_files() == copied_row(2, 3)
+    expect settle_files() == refused("items", refusals.copied_row(2, 3))
     write_items(["{chair},yes,Den", "{chair},no,Hall"], ",room")
-    expect settle_files() == copied_row(2, 3)
+    expect settle_files() == refused("items", refusals.copied_row(2, 3))
 
     for other in [chair.replace("Chair", "Chair 1"), chair.replace("ground", "upper")] {
       write_items(["{other},yes", "{chair},no"])
@@ -593,7 +573,7 @@ test "alike rows are separate items, unless only some are finished" with scenari
 
 test "a building value of 0 is refused, unless its limit is 0 too" with scenarios {
   worthless = policy_json.replace("250000", "0")
-  refusal = refused("policy: the building_value can't be 0 unless the building's limit is 0 too")
+  refusal = refused("policy", "the building_value can't be 0 unless the building's limit is 0 too")
   with_example(() => {
     write_file("policy", worthless.replace("150000", "0"))
     expect_ending("4,500.00", "0.00")
@@ -607,7 +587,7 @@ test "a building value of 0 is refused, unless its limit is 0 too" with scenario
 test "a limit with no categories is refused by name" with scenarios {
   with_example(() => {
     write_file("tables", tables_json.replace(`["jewelry", "art"]`, "[]"))
-    expect settle_files() == refused(`tables: the limit "valuables" has no categories`)
+    expect settle_files() == refused("tables", `the limit "valuables" has no categories`)
   })
 }
 
@@ -617,20 +597,14 @@ test "an age above 1000 is refused" with scenarios {
     expect pays_now("9,300.00")
     for age in ["2022", "1000.01"] {
       write_file("items", items_csv.replace(",5,,4000", ",{age},,4000"))
-      expect settle_files()
-        == refused("items: the age is above 1000, so give the age and not the year, on line 7")
+      expect settle_files() == refused("items", refusals.year_for_age(7))
     }
   })
 }
 
-fn too_many_places(column: Str, line: Int) -> Text {
-  "{column}: has more than two digits after its point, so leave out any mark for thousands, "
-    + "on line {line}"
-}
-
 test "a payment with a point for thousands is refused" with scenarios {
   with_example(() => {
-    expect_refusal(["1001,building,payment,2.000"], too_many_places("amount", 2))
+    expect_refusal(["1001,building,payment,2.000"], refusals.third_place("amount", 2))
     write_payments(["1001,building,payment,2000.00"])
     expect balances().last() == "Due now: 8,500.00"
   })
@@ -644,11 +618,11 @@ test "an item's number with three digits after its point is refused" with scenar
       ("age_years", ",5.000,,4000"),
     ] {
       write_file("items", items_csv.replace(",5,,4000", cells))
-      expect settle_files() == refused("items: {too_many_places(column, 7)}")
+      expect settle_files() == refused("items", refusals.third_place(column, 7))
     }
 
     write_items(["{finished_walls},9000", "{finished_walls},9.000"], ",spent")
-    expect settle_files() == refused("items: {too_many_places("spent", 3)}")
+    expect settle_files() == refused("items", refusals.third_place("spent", 3))
   })
 }
 
@@ -674,16 +648,13 @@ test "a repeated check is refused, though its reference is written differently" 
   (first, second) =
     each(("001001", "1001"), ("EFT-7", "eft-7"), ("0", "00"), ("1001\u{a0}", "1001"))
   with_example(() => {
-    expect_refusal(
-      two_checks(first, second),
-      "an earlier row has the same reference, coverage and kind, on line 3",
-    )
+    expect_refusal(two_checks(first, second), refusals.repeated_payment(3))
   })
 }
 
 test "a reference that's just a no-break space is empty" with scenarios {
   with_example(() => {
-    expect_refusal(["\u{a0},building,payment,2000"], "reference: can't be empty, on line 2")
+    expect_refusal(["\u{a0},building,payment,2000"], refusals.empty_reference)
   })
 }
 
@@ -742,7 +713,7 @@ test "`finished` may be any plain yes or no, and nothing else" with scenarios {
     }
 
     write_walls_finished("done")
-    expect settle_files() == refused("items: finished: must be true or false, on line 4")
+    expect settle_files() == refused("items", "finished: must be true or false, on line 4")
   })
 }
 
@@ -753,7 +724,7 @@ test "a heading with other capitals is ignored, but one with a line break is a r
     write_items([row], ",Category")
     expect pays_now("3,500.00")
     write_items([row], ",\"category\n\"")
-    expect settle_files() == refused("items: two columns have the same name, on line 1")
+    expect settle_files() == refused("items", refusals.repeated_column)
   })
 }
 
@@ -772,14 +743,14 @@ test "a row that's a cell short, or a cell too long, is refused" with scenarios 
   with_example(() => {
     write_file("items", "{items_csv}{row}\n")
     expect settle_files()
-      == refused("items: a row has a different number of cells than the header, on line 10")
+      == refused("items", "a row has a different number of cells than the header, on line 10")
   })
 }
 
 test "costs that are too large to count are blamed on the items" with scenarios {
   with_example(() => {
     write_items(["A,art,ground_floor,0,,92233720368547758.07,no", "B,art,ground_floor,0,,0.01,no"])
-    expect settle_files() == refused("items: the items' costs add up to more than can be counted")
+    expect settle_files() == refused("items", "the items' costs add up to more than can be counted")
   })
 }
 

@@ -1,5 +1,6 @@
 import csv
 import random
+import ./refusals
 
 const header = "description,category,location,age_years,repair_cost,replacement_cost,finished\n"
 
@@ -59,7 +60,7 @@ test "an age is read as written up to 1000, and any more is refused" (drawn: Yea
   if age <= 1000 {
     expect read_items(text) == [Item { ..door(40, 100), age_years: age }]
   } else {
-    expect refusal(text) == "the age is above 1000, so give the age and not the year, on line 2"
+    expect refusal(text) == refusals.year_for_age(2)
   }
 }
 
@@ -73,8 +74,7 @@ test "a zero is refused beside any real cost, however it's written" (cost: Amoun
   if cost == 0 { return }
   zero = each(zeros)
   for text in [door_costing(zero, "{cost}"), door_costing("{cost}", zero)] {
-    expect refusal(text)
-      == "one cost is zero and the other isn't, so leave a cost empty if that can't be done, on line 2"
+    expect refusal(text) == refusals.zero_beside_cost
   }
 }
 
@@ -140,10 +140,10 @@ test "no other columns change what's read, unless they look like joined rows" (
 
   rng.shuffle(edit columns)
   if columns.any(column => looks_like_rows(column.name, columns.size)) {
-    expect refusal(sheet(columns)) == joined_rows(1)
+    expect refusal(sheet(columns)) == refusals.joined_rows(1)
   } else if columns.any(column => looks_like_rows(column.cell, columns.size)) {
     header_lines = 1 + columns.sum(column => column.name.count("\n"))
-    expect refusal(sheet(columns)) == joined_rows(header_lines + 1)
+    expect refusal(sheet(columns)) == refusals.joined_rows(header_lines + 1)
   } else {
     expect read_items(sheet(columns)) == [door(40, 100)]
   }
@@ -153,7 +153,7 @@ test "one of the seven columns is refused if it's there twice, since either coul
   var columns = door_columns()
   repeated = columns[each(0..7)]
   columns.insert(each(0, 7), Column { ..repeated, name: each("", " ") + repeated.name })
-  expect refusal(sheet(columns)) == "two columns have the same name, on line 1"
+  expect refusal(sheet(columns)) == refusals.repeated_column
 }
 
 test "an item isn't taken to be finished, or unfinished, without a plain answer" {
@@ -180,13 +180,11 @@ test "what was spent is an amount, or an empty cell" {
 }
 
 test "an unfinished item can't have any amount spent" (spent: Amount) {
-  expect refusal(door_spending("no", each("0", "{spent}")))
-    == "an item that isn't finished can't have an amount spent, on line 2"
+  expect refusal(door_spending("no", each("0", "{spent}"))) == refusals.spent_unfinished
 }
 
 test "the spent column is refused if it's there twice" {
-  expect refusal("spent,{door_spending("yes", "35")}")
-    == "two columns have the same name, on line 1"
+  expect refusal("spent,{door_spending("yes", "35")}") == refusals.repeated_column
 }
 
 type Whole = Int where 1 <= it <= 999
@@ -211,13 +209,9 @@ test "in every column of numbers, a third digit after the point is refused" (
   if places <= 2 or name is "description" | "category" {
     expect refusal(sheet(columns)) == "accepted"
   } else {
-    expect refusal(sheet(columns))
-      == "{name}: has more than two digits after its point, so leave out any mark for thousands, on line 2"
+    expect refusal(sheet(columns)) == refusals.third_place(name, 2)
   }
 }
-
-const misheaded = "a heading has an optional column's name in it "
-  + "(head the column `spent`, or avoid that word), on line 1"
 
 test "what was spent is read or refused, whatever capitals and words its heading has" (
   words: Text,
@@ -238,7 +232,7 @@ test "what was spent is read or refused, whatever capitals and words its heading
   if name.replace(" ", "").replace("\t", "") == "spent" {
     expect read_items(sheet(columns))[0].spent == 35
   } else {
-    expect refusal(sheet(columns)) == misheaded
+    expect refusal(sheet(columns)) == refusals.misheaded
   }
 }
 
@@ -253,11 +247,6 @@ test "wherever two stray quotes fall among the rows, no item is lost" {
       expect items.size == 3
     }
   }
-}
-
-fn joined_rows(line: Int) -> Text {
-  "a stray quote may have joined rows, since a cell has a line break and a row's worth of commas, "
-    + "on line {line}"
 }
 
 type ColumnCount = Int where 0 <= it <= 4
@@ -276,7 +265,7 @@ test "quotes that join rows, or the header, are reported where they begin, in an
   (first, last) = each((0, 1), (0, 3), (1, 2), (1, 3), (2, 3))
   rows[first][at].insert(0, `"`)
   rows[last][at].add(`"`)
-  expect refusal(rows.map(row => row.join(",")).join("\n")) == joined_rows(first + 1)
+  expect refusal(rows.map(row => row.join(",")).join("\n")) == refusals.joined_rows(first + 1)
 }
 
 test "a cell of several lines is refused just if it has as many commas as the header" {
@@ -287,7 +276,7 @@ test "a cell of several lines is refused just if it has as many commas as the he
   columns[0].cell = description
   columns.grow_by(other_columns, Column { name: "", cell: "" })
   if commas >= 6 + other_columns {
-    expect refusal(sheet(columns)) == joined_rows(2)
+    expect refusal(sheet(columns)) == refusals.joined_rows(2)
   } else {
     expect read_items(sheet(columns)) == [Item { ..door(40, 100), description }]
   }
@@ -296,7 +285,8 @@ test "a cell of several lines is refused just if it has as many commas as the he
 test "a refusal's line counts blank lines, and the lines of earlier cells" {
   before = "\n{header}\"Oak\ndoor\",doors,basement,1,5,9,no\n\n"
   expect refusal(before + "Door,doors,basement,1,0,9,no\n").ends_with("can't be done, on line 6")
-  expect refusal(before + "\"Two\nlines\",\"doors,,,,,,\n\",basement,1,5,9,no\n") == joined_rows(6)
+  expect refusal(before + "\"Two\nlines\",\"doors,,,,,,\n\",basement,1,5,9,no\n")
+    == refusals.joined_rows(6)
 }
 
 // Each is a different item, and differs from the first in one cell. Beside it is another way to
@@ -330,9 +320,7 @@ test "a list is refused just if an item is both finished and unfinished, with bo
     earlier = rows[..later].find_where(
       other => other.thing == row.thing and other.is_finished != row.is_finished
     ) else continue
-    expect refusal(text)
-      == "this row and line {lines[earlier]} are alike, but only one is finished, so delete the "
-        + "old row or tell the two apart in the description, on line {lines[later]}"
+    expect refusal(text) == refusals.copied_row(lines[earlier], lines[later])
     return
   }
 

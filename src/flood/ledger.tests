@@ -1,4 +1,5 @@
 import random
+import ./refusals
 
 const header = "reference,coverage,kind,amount\n"
 const largest = "92233720368547758.07"
@@ -10,10 +11,6 @@ fn outcome(text: Str) -> Text {
 }
 
 fn listed(rows: [Str]) -> Text { outcome(header + rows.join("\n")) }
-
-fn repeated_on(line: Int) -> Text {
-  "an earlier row has the same reference, coverage and kind, on line {line}"
-}
 
 test "each coverage has paid its payments less its refunds" {
   expect listed([]) == "0.00 and 0.00"
@@ -32,16 +29,14 @@ test "each of the four columns is needed once, even with no rows" {
   var names = header.trim().split(',').list()
   name = names.remove(each(0..4))
   expect read_payments(names.join(",")) fails csv.RecordError { .. }
-  expect outcome("{name},{header}") == "two columns have the same name, on line 1"
+  expect outcome("{name},{header}") == refusals.repeated_column
   expect read_payments("") fails csv.RecordError { .. }
 }
 
 test "a bad row is refused, with its line and column" {
-  expect listed([each("", " ", "\"\t\"") + ",building,payment,5"])
-    == "reference: can't be empty, on line 2"
-  expect listed(["1,building,refund," + each("0", "-0.01")])
-    == "amount: must be above zero, on line 2"
-  expect listed([" , , , "]) == "reference: can't be empty, on line 2"
+  expect listed([each("", " ", "\"\t\"") + ",building,payment,5"]) == refusals.empty_reference
+  expect listed(["1,building,refund," + each("0", "-0.01")]) == refusals.amount_not_positive
+  expect listed([" , , , "]) == refusals.empty_reference
   expect listed(["1,building,payment,"])
     == "amount: is empty, but must be a number with at most 2 decimal places, on line 2"
   expect listed(["1,building,payment,5.001"])
@@ -70,7 +65,7 @@ test "an amount with a point for thousands is never counted" (
 test "references are the same apart from surrounding spaces, leading zeros and A to Z" {
   first = "a1,building,payment,5"
   expect listed([first, each("a1", " a1\t", `" a1 "`, "A1", "0a1") + ",building,payment,3"])
-    == repeated_on(3)
+    == refusals.repeated_payment(3)
   expect listed([first, each("a01", "a 1", "a10") + ",building,payment,3"]) == "8.00 and 0.00"
   expect listed(["é1,building,payment,5", "É1,building,payment,3"]) == "8.00 and 0.00"
 }
@@ -78,12 +73,12 @@ test "references are the same apart from surrounding spaces, leading zeros and A
 test "a repeated row's line counts blank rows, and the lines of earlier cells" {
   blank = each("", ",,,,", `"",,,,`)
   text = "\nnote,{header}\"Two\nlines\",1,building,payment,5\n{blank}\n,1,building,payment,5\n"
-  expect outcome(text.replace("\n", each("\n", "\r\n"))) == repeated_on(6)
+  expect outcome(text.replace("\n", each("\n", "\r\n"))) == refusals.repeated_payment(6)
 }
 
 test "one coverage's payments don't cover the other's refunds" {
   expect listed(["1,contents,payment,9", "1,building,payment,5", "R,building,refund,5.01"])
-    == "more was refunded than paid for the building"
+    == refusals.over_refunded("building")
 }
 
 test "the payments of both coverages have to be countable together, before any refund" {
@@ -91,9 +86,9 @@ test "the payments of both coverages have to be countable together, before any r
   expect listed([most]) == "{largest} and 0.00"
   expect listed([most, "A,building,refund,{largest}"]) == "0.00 and 0.00"
   expect listed([most, "R,building,refund,1", "B,{each(Coverage.all).name},payment,0.01"])
-    == "the payments add up to more than can be counted"
+    == refusals.payments_too_large
   expect listed([most, "R,building,refund,{largest}", "S,building,refund,{largest}"])
-    == "more was refunded than paid for the building"
+    == refusals.over_refunded("building")
 }
 
 test "wherever two stray quotes fall among the rows, no payment is lost" {
@@ -147,9 +142,8 @@ test "no check counts twice, however its reference is written" (middle: Text, se
 test "any kind of space is left out around a reference, and is no reference by itself" {
   space = each(every_space.char_list())
   expect listed(["1,building,payment,5", "\"{space}1{space}\",building,payment,3"])
-    == repeated_on(3)
-  expect listed(["\"{space} {space}\",building,payment,5"])
-    == "reference: can't be empty, on line 2"
+    == refusals.repeated_payment(3)
+  expect listed(["\"{space} {space}\",building,payment,5"]) == refusals.empty_reference
 }
 
 // These are all different checks.
