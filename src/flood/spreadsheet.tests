@@ -34,6 +34,11 @@ test "no other columns change what's read, unless they look like joined rows" (
     columns.extend([other, other])
   }
 
+  // Drawn text seldom has enough commas to look like joined rows.
+  joined = "\n" + ",".repeat(columns.size)
+  extra: Column? = each(none, Column { name: joined, cell: "" }, Column { name: "", cell: joined })
+  if extra is some(column) { columns.push(column) }
+
   rng.shuffle(edit columns)
   if columns.any(column => looks_like_rows(column.name, columns.size)) {
     expect refusal(sheet(columns)) == refusals.joined_rows(1)
