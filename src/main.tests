@@ -16,7 +16,53 @@ fn with_example(scene: fn()) {
   })
 }
 
-fn settle_files() -> CommandResult { run_command("tables policy items") }
+const with_payments = "--payments payments"
+
+fn settle_files(options: Str = "") -> CommandResult {
+  run_command("tables policy items {options}".trim())
+}
+
+// The parts of a statement. Its rows have single spaces between their words.
+type Printed {
+  rows: List<Text>,    // The headings come first, so item 1 is rows[1].
+  totals: List<Text>,  // Building, Contents and Total.
+
+  // It ends with these two if there are no payments,
+  payable_now: Text? = none,
+  held: Text? = none,
+
+  // and otherwise with these.
+  balances: List<Text> = [],  // Building, Contents and Total.
+  due_now: Text? = none,
+}
+
+// Settles the files, which mustn't be refused, and reads the statement.
+fn printed(options: Str = "") -> Printed {
+  result = settle_files(options)
+  expect (result.exit_code, result.stderr) == (0, "")
+  paragraphs = result.stdout.split_text("\n\n")
+    .map(paragraph => paragraph.lines().map(line => line.words().list().join(" ")))
+  match paragraphs {
+    [rows, totals, [payable_now, held]] => Printed {
+      rows,
+      totals,
+      payable_now: amount_after("Payable now: ", payable_now),
+      held: amount_after("Held until repairs are finished: ", held),
+    }
+    [rows, totals, balances, [due_now]] => Printed {
+      rows,
+      totals,
+      balances: balances[1..],
+      due_now: amount_after("Due now: ", due_now),
+    }
+    else => panic("this isn't laid out as a statement")
+  }
+}
+
+fn amount_after(label: Str, line: Str) -> Text {
+  expect line.starts_with(label)
+  line.trim_prefix(label)
+}
 
 fn refused(file: Str, problem: Str) -> CommandResult {
   CommandResult { exit_code: 1, stderr: "flood: {file}: {problem}\n" }
@@ -31,8 +77,7 @@ test "the example's statement" with scenarios {
 test "finishing the example's repairs releases what was held" with scenarios {
   with_example(() => {
     write_file("items", items_csv.replace(",no\n", ",yes\n"))
-    expect settle_files().stdout
-      .ends_with("Payable now: 15,000.00\nHeld until repairs are finished: 0.00\n")
+    expect printed() is Printed { payable_now: "15,000.00", held: "0.00", .. }
   })
 }
 
@@ -93,11 +138,6 @@ fn above_maximum(limit: Str) -> CommandResult {
   )
 }
 
-fn pays_now(amount: Str) -> Bool {
-  result = settle_files()
-  result.exit_code == 0 and result.stdout.lines().has("Payable now: {amount}")
-}
-
 test "a building limit above the pool's maximum is refused, even with no items" with scenarios {
   with_example(() => {
     write_house_claim("900000")
@@ -111,10 +151,10 @@ test "a building limit above the pool's maximum is refused, even with no items" 
 test "a building limit may be the maximum, or anything if there's no maximum" with scenarios {
   with_example(() => {
     write_house_claim("250000")
-    expect pays_now("250,000.00")
+    expect printed().payable_now == "250,000.00"
     write_house_claim("900000")
     write_file("tables", tables_json.replace(`"max_building_limit": 250000,`, ""))
-    expect pays_now("798,500.00")
+    expect printed().payable_now == "798,500.00"
   })
 }
 
@@ -140,14 +180,14 @@ test "a free item, and a repair for a cent, are settled" with scenarios {
       "Chair,furniture,ground_floor,0,0,0.00,no",
       "Bed,furniture,ground_floor,0,0.01,4000,no",
     ])
-    lines = settle_files().stdout.lines().map(line => line.words().list().join(" "))
-    expect lines[1..4] == [
+    free = printed()
+    expect free.rows[1..] == [
       "1 Sofa repair 0.00 0.00 0.00 0.00",
       "2 Chair repair 0.00 0.00 0.00 0.00",
       "3 Bed repair 0.01 0.00 0.00 0.01 deductible 0.01",
     ]
-    expect lines.has("Total 0.01 0.00 0.00 0.01")
-    expect pays_now("0.00")
+    expect free.totals[2] == "Total 0.01 0.00 0.00 0.01"
+    expect free.payable_now == "0.00"
   })
 }
 
@@ -179,7 +219,7 @@ test "a note of several lines is refused once it has as many commas as the heade
   first_line = `Sofa,furniture,ground_floor,0,,4000,no,"Soaked, torn, stained, moldy.`
   with_example(() => {
     write_items([first_line, `See arms, back, seat, legs"`], ",notes")
-    expect pays_now("3,500.00")
+    expect printed().payable_now == "3,500.00"
     write_items([first_line, `See arms, back, seat, legs, frame"`], ",notes")
     expect settle_files() == refused("items", refusals.joined_rows(2))
   })
@@ -190,20 +230,13 @@ test "a cell of one line may have any number of commas" with scenarios {
     write_items([
       `"Pots, pans, cups, plates, bowls, forks, knives, spoons",furniture,ground_floor,0,,4000,no`,
     ])
-    expect pays_now("3,500.00")
+    expect printed().payable_now == "3,500.00"
   })
-}
-
-// The statement's lines, with single spaces between their words.
-fn printed(options: Str = "") -> List<Text> {
-  result = run_command("tables policy items {options}".trim())
-  expect (result.exit_code, result.stderr) == (0, "")
-  result.stdout.lines().map(line => line.words().list().join(" "))
 }
 
 fn walls_line(spent: Str) -> Text {
   write_items(["Hall walls,drywall,ground_floor,20,10000,14000,yes,{spent}"], ",spent")
-  printed()[1].trim_prefix("1 Hall walls repair 10,000.00 ")
+  printed().rows[1].trim_prefix("1 Hall walls repair 10,000.00 ")
 }
 
 test "what wasn't spent is disallowed, up to the item's wear" with scenarios {
@@ -229,11 +262,11 @@ test "what wasn't spent comes before the basement rule, and only at replacement 
       ["Washer,appliances,basement,5,,900,yes,600", "Sofa,furniture,ground_floor,5,,4000,yes,3000"],
       ",spent",
     )
-    expect pays_now("1,950.00")
-    expect not settle_files().stdout.contains("not spent")
+    expect printed().payable_now == "1,950.00"
+    expect not printed().rows.any(row => row.contains("not spent"))
 
     write_file("policy", policy_json.replace("actual_cash_value", "replacement_cost"))
-    expect printed()[1..3] == [
+    expect printed().rows[1..3] == [
       "1 Washer replace 900.00 428.57 0.00 471.43 not spent 300.00; basement 100.00; deductible 71.43",
       "2 Sofa replace 4,000.00 2,571.43 0.00 1,428.57 not spent 1,000.00; deductible 428.57",
     ]
@@ -253,19 +286,17 @@ test "closing lapses what's held, and changes no other item" with scenarios {
   with_example(() => {
     open = printed()
     closed = printed("--close")
-    expect closed[2..4] == [
+    expect closed.rows[2..4] == [
       "2 Furnace replace 4,000.00 1,200.00 0.00 2,800.00 underinsurance 1,000.00; deductible 300.00; lapsed 1,500.00",
       "3 Hall walls repair 10,000.00 3,600.00 0.00 6,400.00 underinsurance 2,500.00; deductible 900.00; lapsed 3,000.00",
     ]
-    expect closed[..2] == open[..2] and closed[4..10] == open[4..10]
-    expect closed[10..] == [
+    expect closed.rows[..2] == open.rows[..2] and closed.rows[4..] == open.rows[4..]
+    expect closed.totals == [
       "Building 19,000.00 6,000.00 0.00 13,000.00",
       "Contents 9,700.00 4,500.00 0.00 5,200.00",
       "Total 28,700.00 10,500.00 0.00 18,200.00",
-      "",
-      "Payable now: 10,500.00",
-      "Held until repairs are finished: 0.00",
     ]
+    expect closed is Printed { payable_now: "10,500.00", held: "0.00", .. }
   })
 }
 
@@ -277,15 +308,6 @@ const advance: List<Str> = ["1001,building,payment,2000", "1001,contents,payment
 
 fn write_payments(rows: [Str]) {
   write_file("payments", "reference,coverage,kind,amount\n{rows.join("\n")}\n")
-}
-
-fn settle_with_payments() -> CommandResult {
-  run_command("tables policy items --payments payments")
-}
-
-// The Building, Contents and Total rows of the last table, and the last line.
-fn balances(options: Str = "") -> List<Text> {
-  printed("--payments payments {options}").last_items(5).filter(line => not line.is_empty())
 }
 
 test "too much for the contents doesn't lower the building's check" with scenarios {
@@ -301,7 +323,7 @@ test "too much for the contents doesn't lower the building's check" with scenari
       Due now: 4,000.00
 
       """
-    expect settle_with_payments() == CommandResult { stdout: items_table + ending }
+    expect settle_files(with_payments) == CommandResult { stdout: items_table + ending }
   })
 }
 
@@ -310,25 +332,28 @@ test "an advance runs into what's held, and is overpaid if that lapses" with sce
     write_payments([
       "1001,building,payment,8000", "1002,contents,refund,1000", "1002,contents,payment,1000",
     ])
-    expect balances() == [
+    open = printed(with_payments)
+    expect open.balances == [
       "Building 8,000.00 0.00 2,500.00 0.00",
       "Contents 0.00 4,500.00 0.00 0.00",
       "Total 8,000.00 4,500.00 2,500.00 0.00",
-      "Due now: 4,500.00",
     ]
-    expect balances("--close") == [
+    expect open.due_now == "4,500.00"
+    closed = printed("{with_payments} --close")
+    expect closed.balances == [
       "Building 8,000.00 0.00 0.00 2,000.00",
       "Contents 0.00 4,500.00 0.00 0.00",
       "Total 8,000.00 4,500.00 0.00 2,000.00",
-      "Due now: 4,500.00",
     ]
+    expect closed.due_now == "4,500.00"
   })
 }
 
 test "with no payments listed, all that's payable is due" with scenarios {
   with_example(() => {
     write_payments([])
-    expect balances()[2..] == ["Total 0.00 10,500.00 4,500.00 0.00", "Due now: 10,500.00"]
+    expect printed(with_payments).balances[2] == "Total 0.00 10,500.00 4,500.00 0.00"
+    expect printed(with_payments).due_now == "10,500.00"
   })
 }
 
@@ -344,53 +369,46 @@ test "a claim is carried from its advance to its last check" with scenarios {
     var rows = copy advance
     rows.extend(["1002,building,payment,4000", "R1,contents,refund,500"])
     write_payments(rows)
-    expect balances()[..2]
+    expect printed(with_payments).balances[..2]
       == ["Building 6,000.00 2,250.00 0.00 0.00", "Contents 4,500.00 0.00 0.00 0.00"]
 
     rows.push("1003,building,payment,2250")
     write_payments(rows)
-    expect balances()[2..] == ["Total 12,750.00 0.00 0.00 0.00", "Due now: 0.00"]
+    expect printed(with_payments).balances[2] == "Total 12,750.00 0.00 0.00 0.00"
+    expect printed(with_payments).due_now == "0.00"
   })
 }
 
-fn expect_refusal(rows: [Str], problem: Str) {
-  write_payments(rows)
-  expect settle_with_payments() == refused("payments", problem)
-}
-
 test "bad payments are refused, with the line if one row is at fault" with scenarios {
-  with_example(() => {
-    expect_refusal(
-      ["1001,building,payment,2000", "1001,building,payment,300"],
-      refusals.repeated_payment(3),
-    )
-    expect_refusal(["1001,building,payment,0"], refusals.amount_not_positive)
-    expect_refusal([",building,payment,5"], refusals.empty_reference)
-    expect_refusal(
+  cases: List<(List<Str>, Text)> = [
+    (["1001,building,payment,2000", "1001,building,payment,300"], refusals.repeated_payment(3)),
+    (["1001,building,payment,0"], refusals.amount_not_positive),
+    ([",building,payment,5"], refusals.empty_reference),
+    (
       ["1001,garage,payment,5"],
       "coverage: must be one of the allowed values (building, contents), on line 2",
-    )
-    expect_refusal(
-      ["1001,building,payment,2000", "R1,contents,refund,0.01"],
-      refusals.over_refunded("contents"),
-    )
-    expect_refusal(
+    ),
+    (["1001,building,payment,2000", "R1,contents,refund,0.01"], refusals.over_refunded("contents")),
+    (
       ["A,building,payment,92233720368547758.07", "B,contents,payment,0.01"],
       refusals.payments_too_large,
-    )
-    expect_refusal(
-      [`"1001,building,payment,2000`, `1002",building,payment,300`],
-      refusals.joined_rows(2),
-    )
+    ),
+    ([`"1001,building,payment,2000`, `1002",building,payment,300`], refusals.joined_rows(2)),
+  ]
+  with_example(() => {
+    for (rows, problem) in cases {
+      write_payments(rows)
+      expect settle_files(with_payments) == refused("payments", problem)
+    }
   })
 }
 
 test "a payments file that can't be read, or a second one, exits with 2" with scenarios {
   with_example(() => {
-    expect settle_with_payments()
+    expect settle_files(with_payments)
       == CommandResult { exit_code: 2, stderr: "flood: payments: no such file or folder\n" }
     write_payments(advance)
-    expect run_command("tables policy items --payments payments --payments payments").exit_code == 2
+    expect settle_files("{with_payments} {with_payments}").exit_code == 2
   })
 }
 
@@ -404,24 +422,19 @@ fn write_contents_at_replacement_cost(rows: [Str], more_columns: Str = "") {
   write_items(rows, more_columns)
 }
 
-fn expect_ending(payable: Str, held: Str, options: Str = "") {
-  expect printed(options).last_items(2)
-    == ["Payable now: {payable}", "Held until repairs are finished: {held}"]
-}
-
 test "a waiver of just the furnace's wear pays it now, and none at cash value" with scenarios {
   with_example(() => {
     without = printed()
     write_waiver("2000")
     waived = printed()
-    expect waived[1..5] == [
+    expect waived.rows[1..5] == [
       "1 Pumping out repair 2,000.00 1,250.00 0.00 750.00 underinsurance 500.00; deductible 250.00",
       "2 Furnace replace 4,000.00 2,500.00 0.00 1,500.00 underinsurance 1,000.00; deductible 500.00",
       "3 Hall walls repair 10,000.00 3,750.00 3,000.00 3,250.00 underinsurance 2,500.00; deductible 750.00",
       "4 Den walls replace 3,000.00 0.00 0.00 3,000.00 basement 3,000.00",
     ]
-    expect waived[5..9] == without[5..9]
-    expect_ending("12,000.00", "3,000.00")
+    expect waived.rows[5..] == without.rows[5..]
+    expect waived is Printed { payable_now: "12,000.00", held: "3,000.00", .. }
   })
 }
 
@@ -440,14 +453,14 @@ test "each item's wear is compared with the waiver alone" with scenarios {
       "Chair,furniture,ground_floor,5,,200.02,no",
       "Rug,furniture,ground_floor,1,,1000,no",
     ])
-    expect_ending("600.01", "300.01")
+    expect printed() is Printed { payable_now: "600.01", held: "300.01", .. }
     write_waiver("100")
-    expect printed()[1..4] == [
+    expect printed().rows[1..4] == [
       "1 Lamp replace 200.00 123.08 0.00 76.92 deductible 76.92",
       "2 Chair replace 200.02 61.54 100.01 38.47 deductible 38.47",
       "3 Rug replace 1,000.00 615.39 0.00 384.61 deductible 384.61",
     ]
-    expect_ending("800.01", "100.01")
+    expect printed() is Printed { payable_now: "800.01", held: "100.01", .. }
   })
 }
 
@@ -458,12 +471,12 @@ test "wear is compared with the waiver before the basement rule" with scenarios 
       "Sofa,furniture,ground_floor,0,,1500,no",
     ])
     write_waiver("100")
-    expect printed()[1]
+    expect printed().rows[1]
       == "1 Freezer replace 550.00 326.60 60.00 163.40 basement 50.00; deductible 113.40"
     write_waiver("110")
-    expect printed()[1]
+    expect printed().rows[1]
       == "1 Freezer replace 550.00 375.00 0.00 175.00 basement 50.00; deductible 125.00"
-    expect_ending("1,500.00", "0.00")
+    expect printed() is Printed { payable_now: "1,500.00", held: "0.00", .. }
   })
 }
 
@@ -473,25 +486,26 @@ test "waived wear helps to meet the deductible" with scenarios {
       "Lamp,furniture,ground_floor,5,,200,no",
       "Shelf,furniture,ground_floor,5,,700,no",
     ])
-    expect_ending("0.00", "400.00")
+    expect printed() is Printed { payable_now: "0.00", held: "400.00", .. }
     write_waiver("100")
-    expect printed()[1..3] == [
+    expect printed().rows[1..3] == [
       "1 Lamp replace 200.00 18.18 0.00 181.82 deductible 181.82",
       "2 Shelf replace 700.00 31.82 350.00 318.18 deductible 318.18",
     ]
-    expect_ending("50.00", "350.00")
+    expect printed() is Printed { payable_now: "50.00", held: "350.00", .. }
   })
 }
 
 test "waived wear doesn't lapse, and is due on top of earlier payments" with scenarios {
   with_example(() => {
     write_waiver("2000")
-    expect printed("--close").filter(line => line.contains("lapsed")) == [
+    expect printed("--close").rows.filter(row => row.contains("lapsed")) == [
       "3 Hall walls repair 10,000.00 3,750.00 0.00 6,250.00 underinsurance 2,500.00; deductible 750.00; lapsed 3,000.00",
     ]
-    expect_ending("12,000.00", "0.00", "--close")
+    expect printed("--close") is Printed { payable_now: "12,000.00", held: "0.00", .. }
     write_payments(["1001,building,payment,6000", "1001,contents,payment,4500"])
-    expect balances()[2..] == ["Total 10,500.00 1,500.00 3,000.00 0.00", "Due now: 1,500.00"]
+    expect printed(with_payments).balances[2] == "Total 10,500.00 1,500.00 3,000.00 0.00"
+    expect printed(with_payments).due_now == "1,500.00"
   })
 }
 
@@ -501,7 +515,8 @@ test "a waived item that's paid, and then finished for less, isn't overpaid" wit
     write_waiver("1000")
     write_contents_at_replacement_cost(["Sofa,furniture,ground_floor,5,,2000,{progress}"], ",spent")
     write_payments(["1001,contents,payment,1500"])
-    expect balances()[2..] == ["Total 1,500.00 0.00 0.00 0.00", "Due now: 0.00"]
+    expect printed(with_payments).balances[2] == "Total 1,500.00 0.00 0.00 0.00"
+    expect printed(with_payments).due_now == "0.00"
   })
 }
 
@@ -531,13 +546,13 @@ test "`spent` is read, but not another heading, or `Spent` in the payments" with
   with_example(() => {
     for heading in ["spent", " spent "] {
       write_items(["{finished_walls},7000"], ",{heading}")
-      expect pays_now("3,750.00")
+      expect printed().payable_now == "3,750.00"
     }
 
     write_items(["{finished_walls},7000"], ",invoice")
-    expect pays_now("6,000.00")
+    expect printed().payable_now == "6,000.00"
     write_file("payments", "reference,coverage,kind,amount,Spent\n1001,building,payment,2000,5\n")
-    expect balances().last() == "Due now: 4,000.00"
+    expect printed(with_payments).due_now == "4,000.00"
   })
 }
 
@@ -547,7 +562,7 @@ test "a row that's copied to mark it finished is refused, until the old row goes
     write_file("items", "{items_csv}{row}\n")
     expect settle_files() == refused("items", refusals.copied_row(4, 10))
     write_file("items", "{items_csv}{row}\n".replace("{items_csv.lines()[3]}\n", ""))
-    expect_ending("13,500.00", "1,500.00")
+    expect printed() is Printed { payable_now: "13,500.00", held: "1,500.00", .. }
   })
 }
 
@@ -556,7 +571,7 @@ test "alike rows are separate items, unless only some are finished" with scenari
   with_example(() => {
     for finished in ["no", "yes"] {
       write_items(["{chair},{finished}", "{chair},{finished}"])
-      expect pays_now("1,500.00")
+      expect printed().payable_now == "1,500.00"
     }
 
     write_items(["{chair},yes", "{chair},no"])
@@ -566,7 +581,7 @@ test "alike rows are separate items, unless only some are finished" with scenari
 
     for other in [chair.replace("Chair", "Chair 1"), chair.replace("ground", "upper")] {
       write_items(["{other},yes", "{chair},no"])
-      expect pays_now("1,500.00")
+      expect printed().payable_now == "1,500.00"
     }
   })
 }
@@ -576,7 +591,7 @@ test "a building value of 0 is refused, unless its limit is 0 too" with scenario
   refusal = refused("policy", "the building_value can't be 0 unless the building's limit is 0 too")
   with_example(() => {
     write_file("policy", worthless.replace("150000", "0"))
-    expect_ending("4,500.00", "0.00")
+    expect printed() is Printed { payable_now: "4,500.00", held: "0.00", .. }
     write_file("policy", worthless)
     expect settle_files() == refusal
     write_items([])
@@ -594,7 +609,7 @@ test "a limit with no categories is refused by name" with scenarios {
 test "an age above 1000 is refused" with scenarios {
   with_example(() => {
     write_file("items", items_csv.replace(",5,,4000", ",1000,,4000"))
-    expect pays_now("9,300.00")
+    expect printed().payable_now == "9,300.00"
     for age in ["2022", "1000.01"] {
       write_file("items", items_csv.replace(",5,,4000", ",{age},,4000"))
       expect settle_files() == refused("items", refusals.year_for_age(7))
@@ -604,9 +619,10 @@ test "an age above 1000 is refused" with scenarios {
 
 test "a payment with a point for thousands is refused" with scenarios {
   with_example(() => {
-    expect_refusal(["1001,building,payment,2.000"], refusals.third_place("amount", 2))
+    write_payments(["1001,building,payment,2.000"])
+    expect settle_files(with_payments) == refused("payments", refusals.third_place("amount", 2))
     write_payments(["1001,building,payment,2000.00"])
-    expect balances().last() == "Due now: 8,500.00"
+    expect printed(with_payments).due_now == "8,500.00"
   })
 }
 
@@ -635,8 +651,8 @@ test "any other cell, and the tables and the policy, may have more digits after 
 
     write_items(["1.500,furniture,ground_floor,0,,4000,no,1.500"], ",size")
     write_file("payments", "reference,coverage,kind,amount,fee\n1.500,contents,payment,500,1.500\n")
-    expect printed()[1].starts_with("1 1.500 replace 4,000.00")
-    expect balances().last() == "Due now: 3,000.00"
+    expect printed().rows[1].starts_with("1 1.500 replace 4,000.00")
+    expect printed(with_payments).due_now == "3,000.00"
   })
 }
 
@@ -648,13 +664,15 @@ test "a repeated check is refused, though its reference is written differently" 
   (first, second) =
     each(("001001", "1001"), ("EFT-7", "eft-7"), ("0", "00"), ("1001\u{a0}", "1001"))
   with_example(() => {
-    expect_refusal(two_checks(first, second), refusals.repeated_payment(3))
+    write_payments(two_checks(first, second))
+    expect settle_files(with_payments) == refused("payments", refusals.repeated_payment(3))
   })
 }
 
 test "a reference that's just a no-break space is empty" with scenarios {
   with_example(() => {
-    expect_refusal(["\u{a0},building,payment,2000"], refusals.empty_reference)
+    write_payments(["\u{a0},building,payment,2000"])
+    expect settle_files(with_payments) == refused("payments", refusals.empty_reference)
   })
 }
 
@@ -662,13 +680,14 @@ test "other zeros tell two checks apart, and so do their coverages and kinds" wi
   with_example(() => {
     for (first, second) in [("1001", "10010"), ("A01", "A1")] {
       write_payments(two_checks(first, second))
-      expect balances().last() == "Due now: 6,500.00"
+      expect printed(with_payments).due_now == "6,500.00"
     }
 
     write_payments([
       "001001,building,payment,2000", "1001,contents,payment,4500", "01001,building,refund,500",
     ])
-    expect balances()[2..] == ["Total 6,000.00 4,500.00 4,500.00 0.00", "Due now: 4,500.00"]
+    expect printed(with_payments).balances[2] == "Total 6,000.00 4,500.00 4,500.00 0.00"
+    expect printed(with_payments).due_now == "4,500.00"
   })
 }
 
@@ -679,20 +698,20 @@ test "any file may begin with a byte order mark, and a list's lines may end in C
     with scenarios {
   with_example(() => {
     write_file("payments", payments_csv)
-    plain = settle_with_payments()
+    plain = settle_files(with_payments)
     write_file("tables", "{byte_order_mark}{tables_json}")
     write_file("policy", "{byte_order_mark}{policy_json}")
     write_file("items", "{byte_order_mark}{items_csv.replace("\n", "\r\n")}")
     write_file("payments", "{byte_order_mark}{payments_csv.replace("\n", "\r\n")}")
-    expect settle_with_payments() == plain
-    expect balances().last() == "Due now: 4,000.00"
+    expect settle_files(with_payments) == plain
+    expect printed(with_payments).due_now == "4,000.00"
   })
 }
 
 test "`spent` is read as the first heading, after a byte order mark" with scenarios {
   with_example(() => {
     write_file("items", "{byte_order_mark}spent,{header}\n7000,{finished_walls}\n")
-    expect pays_now("3,750.00")
+    expect printed().payable_now == "3,750.00"
   })
 }
 
@@ -704,7 +723,7 @@ test "`finished` may be any plain yes or no, and nothing else" with scenarios {
   with_example(() => {
     for answer in ["YES", "y", "TRUE", "1"] {
       write_walls_finished(answer)
-      expect_ending("13,500.00", "1,500.00")
+      expect printed() is Printed { payable_now: "13,500.00", held: "1,500.00", .. }
     }
 
     for answer in ["No", "n", "FALSE", "0"] {
@@ -722,7 +741,7 @@ test "a heading with other capitals is ignored, but one with a line break is a r
   row = "Sofa,furniture,ground_floor,0,,4000,no,art"
   with_example(() => {
     write_items([row], ",Category")
-    expect pays_now("3,500.00")
+    expect printed().payable_now == "3,500.00"
     write_items([row], ",\"category\n\"")
     expect settle_files() == refused("items", refusals.repeated_column)
   })
@@ -757,21 +776,22 @@ test "costs that are too large to count are blamed on the items" with scenarios 
 test "a coverage with a limit of 0 pays nothing" with scenarios {
   with_example(() => {
     write_file("policy", policy_json.replace("40000", "0"))
-    expect_ending("6,000.00", "4,500.00")
-    expect printed()[6]
+    expect printed() is Printed { payable_now: "6,000.00", held: "4,500.00", .. }
+    expect printed().rows[6]
       == "6 Sofa replace 4,000.00 0.00 0.00 4,000.00 wear 2,000.00; deductible 200.00; policy limit 1,800.00"
 
     write_file("policy", policy_json.replace("150000", "0"))
-    expect_ending("4,500.00", "0.00")
-    expect printed()[2] == "2 Furnace replace 4,000.00 0.00 0.00 4,000.00 underinsurance 4,000.00"
+    expect printed() is Printed { payable_now: "4,500.00", held: "0.00", .. }
+    expect printed().rows[2]
+      == "2 Furnace replace 4,000.00 0.00 0.00 4,000.00 underinsurance 4,000.00"
   })
 }
 
 test "two limits may have the same name, and each makes its own cut" with scenarios {
   with_example(() => {
     write_file("tables", tables_json.replace(`"name": "jewelry"`, `"name": "valuables"`))
-    expect pays_now("10,500.00")
-    expect printed()[7]
+    expect printed().payable_now == "10,500.00"
+    expect printed().rows[7]
       == "7 Ring replace 1,800.00 562.50 0.00 1,237.50 valuables limit 800.00; valuables limit 375.00; deductible 62.50"
   })
 }
@@ -788,16 +808,17 @@ test "a waiver, spending, closing and payments work together, with the options f
     write_file("items", finished)
     write_file("payments", payments_csv)
     expect run_command("--close --payments=payments tables policy items")
-      == run_command("tables policy items --payments payments --close")
-    expect printed("--payments payments --close")[2..4] == [
+      == settle_files("{with_payments} --close")
+    closed = printed("{with_payments} --close")
+    expect closed.rows[2..4] == [
       "2 Furnace replace 4,000.00 2,538.46 0.00 1,461.54 underinsurance 1,000.00; deductible 461.54",
       "3 Hall walls repair 10,000.00 4,442.31 0.00 5,557.69 not spent 3,000.00; underinsurance 1,750.00; deductible 807.69",
     ]
-    expect balances("--close") == [
+    expect closed.balances == [
       "Building 2,000.00 6,250.00 0.00 0.00",
       "Contents 5,000.00 0.00 0.00 500.00",
       "Total 7,000.00 6,250.00 0.00 500.00",
-      "Due now: 6,250.00",
     ]
+    expect closed.due_now == "6,250.00"
   })
 }
