@@ -19,11 +19,7 @@ pub spec fn allowed_under(lines: [Line], limit: Limit) -> Int {
   lines.sum(line => if limit.categories.has(line.item.category) { line.allowed_cents() } else { 0 })
 }
 
-pub spec fn allowed_for(lines: [Line], coverage: Coverage) -> Int {
-  lines.sum(line => if line.coverage == coverage { line.allowed_cents() } else { 0 })
-}
-
-// These three add up one coverage, or the whole claim if none is given.
+// These two add up one coverage, or the whole claim if none is given.
 pub spec fn total_claimed(lines: [Line], coverage: Coverage?) -> Int {
   lines.sum(line => if coverage is none or line.coverage == coverage {
     line.claimed.units
@@ -32,17 +28,13 @@ pub spec fn total_claimed(lines: [Line], coverage: Coverage?) -> Int {
   })
 }
 
-pub spec fn total_paid(lines: [Line], coverage: Coverage?) -> Int {
-  lines.sum(line => if coverage is none or line.coverage == coverage { line.paid.units } else { 0 })
-}
-
-pub spec fn total_held(lines: [Line], coverage: Coverage?) -> Int {
-  lines.sum(line => if coverage is none or line.coverage == coverage { line.held.units } else { 0 })
-}
-
-// What a coverage has paid by a stage.
-pub spec fn paid_by(lines: [Line], coverage: Coverage, stage: Stage) -> Int {
-  lines.sum(line => if line.coverage == coverage { line.cents(stage) } else { 0 })
+// What has been paid by a stage. In the end, that includes all that's held now.
+pub spec fn paid_by(lines: [Line], coverage: Coverage?, stage: Stage) -> Int {
+  lines.sum(line => if coverage is none or line.coverage == coverage {
+    line.cents(stage)
+  } else {
+    0
+  })
 }
 
 pub spec fn cut_from(lines: [Line], coverage: Coverage, reason: Reason) -> Int {
@@ -53,9 +45,10 @@ pub spec fn cut_from(lines: [Line], coverage: Coverage, reason: Reason) -> Int {
 // the rest is allowed, up to the policy's limit.
 pub spec fn follows_terms(lines: [Line], coverage: Coverage, terms: Terms) -> Bool {
   deducted = cut_from(lines, coverage, :deductible)
-  loss = allowed_for(lines, coverage) + deducted + cut_from(lines, coverage, :policy_limit)
+  allowed = paid_by(lines, coverage, :in_the_end)
+  loss = allowed + deducted + cut_from(lines, coverage, :policy_limit)
   deducted == min(terms.deductible.units, loss)
-    and allowed_for(lines, coverage) == min(terms.limit.units, loss - deducted)
+    and allowed == min(terms.limit.units, loss - deducted)
 }
 
 // Each item has its own line, under its category's coverage, and gets no more than the basement
@@ -124,8 +117,8 @@ pub spec fn is_balance(
   coverage: Coverage,
 ) -> Bool {
   already = ledger.already_paid(coverage).units
-  now = total_paid(lines, coverage)
-  in_the_end = now + total_held(lines, coverage)
+  now = paid_by(lines, coverage, :now)
+  in_the_end = paid_by(lines, coverage, :in_the_end)
   balance.already_paid.units == already
     and balance.due_now.units == max(now - already, 0)
     and balance.still_held.units == max(in_the_end - max(now, already), 0)

@@ -9,9 +9,7 @@ pub proof fn totals_are_what_is_owed(items: [Item], policy: Policy, tables: Tabl
       and totals.paid.units + totals.held.units == owed(items, policy, tables, :in_the_end)
   }
 
-  if settle(items, policy, tables) returns settlement {
-    totals_match_stages(settlement.lines, none)
-  }
+  if settle(items, policy, tables) returns settlement { coverages_add_up(settlement.lines) }
 }
 
 pub spec fn owed(items: [Item], policy: Policy, tables: Tables, stage: Stage) -> Int {
@@ -62,10 +60,10 @@ pub proof fn finishing_pays_what_was_held(
   finishing_keeps_entitlement(earlier, later, policy, tables, :contents)
   if settle(earlier, policy, tables) returns first
       and settle(later, policy, tables) returns second {
-    totals_match_stages(first.lines, coverage)
-    totals_match_stages(second.lines, coverage)
+    coverages_add_up(first.lines)
+    coverages_add_up(second.lines)
     prove if every item in later { item.is_finished } {
-      total_held(second.lines, coverage) == 0
+      paid_by(second.lines, coverage, :now) == paid_by(second.lines, coverage, :in_the_end)
     } by {
       prove every line in second.lines { line.held == 0 }
     }
@@ -177,8 +175,8 @@ pub proof fn waiving_never_lowers_what_is_payable(
   waiving_keeps_entitlement(items, policy, strict, lenient, :building)
   waiving_keeps_entitlement(items, policy, strict, lenient, :contents)
   if settle(items, policy, strict) returns first and settle(items, policy, lenient) returns second {
-    totals_match_stages(first.lines, coverage)
-    totals_match_stages(second.lines, coverage)
+    coverages_add_up(first.lines)
+    coverages_add_up(second.lines)
   }
 }
 

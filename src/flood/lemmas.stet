@@ -36,27 +36,26 @@ proof fn one_cut_adds_up(
 ) {
   require Group.coverage(cut).only_cuts(before, after, reason)
 
-  spec lost = allowed_for(before, coverage) - allowed_for(after, coverage)
+  spec lost = paid_by(before, coverage, :in_the_end) - paid_by(after, coverage, :in_the_end)
   claim cut_from(after, coverage, other)
     == cut_from(before, coverage, other) + if other == reason { lost } else { 0 }
   claim coverage == cut or lost == 0
 }
 
-// The same for every coverage and reason at once, along with what ties a Group to these sums.
+// The same for every coverage and reason at once.
 proof fn cuts_add_up(before: [Line], after: [Line], cut: Coverage, reason: Reason) {
   require Group.coverage(cut).only_cuts(before, after, reason)
-  claim Group.coverage(cut).allowed(before) == allowed_for(before, cut)
-  claim Group.coverage(cut).allowed(after) == allowed_for(after, cut)
-  claim allowed_for(before, cut) >= 0
+  claim paid_by(before, cut, :in_the_end) >= 0
   claim every coverage: Coverage {
-    coverage == cut or allowed_for(before, coverage) == allowed_for(after, coverage)
+    coverage == cut
+      or paid_by(before, coverage, :in_the_end) == paid_by(after, coverage, :in_the_end)
   }
 
   claim every coverage: Coverage, other: Reason {
     cut_from(after, coverage, other)
       == cut_from(before, coverage, other)
         + if other == reason {
-          allowed_for(before, coverage) - allowed_for(after, coverage)
+          paid_by(before, coverage, :in_the_end) - paid_by(after, coverage, :in_the_end)
         } else {
           0
         }
@@ -126,15 +125,10 @@ proof fn stages_match_group(lines: [Line], coverage: Coverage) {
   claim paid_by(lines, coverage, :in_the_end) == Group.coverage(coverage).allowed(lines)
 }
 
-proof fn totals_match_stages(lines: [Line], coverage: Coverage?) {
-  spec paid = total_paid(lines, coverage)
-  spec held = total_held(lines, coverage)
-  claim if coverage is some(one) {
-    paid == paid_by(lines, one, :now) and paid + held == paid_by(lines, one, :in_the_end)
-  } else {
-    paid == paid_by(lines, :building, :now) + paid_by(lines, :contents, :now)
-      and paid + held
-        == paid_by(lines, :building, :in_the_end) + paid_by(lines, :contents, :in_the_end)
+proof fn coverages_add_up(lines: [Line]) {
+  claim every stage: Stage {
+    paid_by(lines, none, stage)
+      == paid_by(lines, :building, stage) + paid_by(lines, :contents, stage)
   }
 }
 

@@ -55,7 +55,7 @@ pub fn settle(items: [Item], policy: Policy, tables: Tables) -> Settlement fails
 
   // Whatever the policy says, a building never gets more than the most that the pool sells.
   claim if succeeds and tables.max_building_limit is some(most) {
-    total_paid(result.lines, :building) + total_held(result.lines, :building) <= most.units
+    paid_by(result.lines, :building, :in_the_end) <= most.units
   }
 
   claim if succeeds { follows_terms(result.lines, :building, policy.building) }
@@ -218,7 +218,6 @@ fn apply_terms(edit lines: [Line], coverage: Coverage, terms: Terms) {
     paid_by(lines, other, stage) == paid_by(old lines, other, stage)
   }
 
-  claim allowed_for(lines, other) == allowed_for(old lines, other)
   claim cut_from(lines, other, :deductible) == cut_from(old lines, other, :deductible)
   claim cut_from(lines, other, :policy_limit) == cut_from(old lines, other, :policy_limit)
 
@@ -230,6 +229,7 @@ fn apply_terms(edit lines: [Line], coverage: Coverage, terms: Terms) {
   covered.cap(edit lines, :policy_limit, terms.limit)
   proof cuts_add_up(deducted, lines, coverage, :policy_limit)
   proof stages_match_group(before, coverage)
+  proof stages_match_group(deducted, coverage)
   proof stages_match_group(lines, coverage)
 }
 
@@ -244,8 +244,8 @@ pub fn Settlement.close(edit self) {
 // The totals for one coverage, or for the whole claim if none is given.
 pub fn Settlement.totals(self, coverage: Coverage? = none) -> Totals {
   claim result.claimed.units == total_claimed(@lines, coverage)
-  claim result.paid.units == total_paid(@lines, coverage)
-  claim result.held.units == total_held(@lines, coverage)
+  claim result.paid.units == paid_by(@lines, coverage, :now)
+  claim result.paid.units + result.held.units == paid_by(@lines, coverage, :in_the_end)
   claim result.paid + result.held + result.disallowed == result.claimed
 
   var totals = Totals { claimed: 0, paid: 0, held: 0, disallowed: 0 }
