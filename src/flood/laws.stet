@@ -56,8 +56,8 @@ pub proof fn finishing_pays_what_was_held(
 
   prove later.sum(item => lowest_estimate(item)) == earlier.sum(item => lowest_estimate(item))
 
-  finishing_keeps_entitlement(earlier, later, policy, tables, :building)
-  finishing_keeps_entitlement(earlier, later, policy, tables, :contents)
+  settling_again_keeps_entitlement(earlier, later, policy, tables, tables, :building)
+  settling_again_keeps_entitlement(earlier, later, policy, tables, tables, :contents)
   if settle(earlier, policy, tables) returns first
       and settle(later, policy, tables) returns second {
     coverages_add_up(first.lines)
@@ -172,8 +172,8 @@ pub proof fn waiving_never_lowers_what_is_payable(
         or any item in items { cost_less_than_claimed(item) })
   }
 
-  waiving_keeps_entitlement(items, policy, strict, lenient, :building)
-  waiving_keeps_entitlement(items, policy, strict, lenient, :contents)
+  settling_again_keeps_entitlement(items, items, policy, strict, lenient, :building)
+  settling_again_keeps_entitlement(items, items, policy, strict, lenient, :contents)
   if settle(items, policy, strict) returns first and settle(items, policy, lenient) returns second {
     coverages_add_up(first.lines)
     coverages_add_up(second.lines)

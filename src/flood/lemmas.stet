@@ -132,80 +132,57 @@ proof fn coverages_add_up(lines: [Line]) {
   }
 }
 
-proof fn finishing_keeps_entitlement(
+// What a coverage owes when a claim is settled again, with more repairs finished, a larger waiver,
+// or both. Only spending less than was claimed can change what it owes in the end: finishing for
+// less may lower that, and waiving may give the shortfall back.
+proof fn settling_again_keeps_entitlement(
   earlier: [Item],
   later: [Item],
-  policy: Policy,
-  tables: Tables,
-  coverage: Coverage,
-) {
-  require has_progressed(earlier, later)
-
-  spec promised = entitlement(earlier, policy, tables, coverage, :in_the_end)
-  claim entitlement(later, policy, tables, coverage, :in_the_end) <= promised
-  claim if spent_in_full(earlier, later) {
-    entitlement(later, policy, tables, coverage, :in_the_end) == promised
-  }
-
-  claim entitlement(later, policy, tables, coverage, :now)
-    >= entitlement(earlier, policy, tables, coverage, :now)
-
-  now_before = losses_of(earlier, policy, tables, coverage, :now)
-  now_after = losses_of(later, policy, tables, coverage, :now)
-  end_before = losses_of(earlier, policy, tables, coverage, :in_the_end)
-  end_after = losses_of(later, policy, tables, coverage, :in_the_end)
-  prove every at in 0..earlier.size {
-    now_before[at].cents <= now_after[at].cents
-      and end_after[at].cents <= end_before[at].cents
-      and (end_after[at] == end_before[at] or not spent_in_full(earlier, later))
-  } by {
-    if later[at] != earlier[at] and tables.categories.get(earlier[at].category) is some(category) {
-      needed = insurance_needed(policy, tables)
-      waiver = tables.holdback_waived_up_to.units
-      finishing_keeps_worth(earlier[at], later[at], category, policy, needed, waiver)
-    }
-  }
-
-  more_leaves_more(now_before, now_after, tables.limits_innermost_first())
-  more_leaves_more(end_after, end_before, tables.limits_innermost_first())
-}
-
-proof fn waiving_keeps_entitlement(
-  items: [Item],
   policy: Policy,
   strict: Tables,
   lenient: Tables,
   coverage: Coverage,
 ) {
-  require waives_more(strict, lenient)
+  require has_progressed(earlier, later) and waives_more(strict, lenient)
 
-  spec is_spent_in_full = every item in items { not cost_less_than_claimed(item) }
-  spec promised = entitlement(items, policy, strict, coverage, :in_the_end)
-  claim entitlement(items, policy, lenient, coverage, :in_the_end) >= promised
-  claim if is_spent_in_full {
-    entitlement(items, policy, lenient, coverage, :in_the_end) == promised
+  spec cant_fall = spent_in_full(earlier, later)
+  spec cant_rise = lenient.holdback_waived_up_to == strict.holdback_waived_up_to
+    or every item in later { not cost_less_than_claimed(item) }
+  spec promised = entitlement(earlier, policy, strict, coverage, :in_the_end)
+  claim if cant_fall {
+    entitlement(later, policy, lenient, coverage, :in_the_end) >= promised
   }
 
-  claim entitlement(items, policy, lenient, coverage, :now)
-    >= entitlement(items, policy, strict, coverage, :now)
+  claim if cant_rise {
+    entitlement(later, policy, lenient, coverage, :in_the_end) <= promised
+  }
 
-  now_before = losses_of(items, policy, strict, coverage, :now)
-  now_after = losses_of(items, policy, lenient, coverage, :now)
-  end_before = losses_of(items, policy, strict, coverage, :in_the_end)
-  end_after = losses_of(items, policy, lenient, coverage, :in_the_end)
-  prove every at in 0..items.size {
-    now_before[at].cents <= now_after[at].cents
-      and end_before[at].cents <= end_after[at].cents
-      and (end_after[at] == end_before[at] or not is_spent_in_full)
+  claim entitlement(later, policy, lenient, coverage, :now)
+    >= entitlement(earlier, policy, strict, coverage, :now)
+
+  now_before = losses_of(earlier, policy, strict, coverage, :now)
+  now_after = losses_of(later, policy, lenient, coverage, :now)
+  end_before = losses_of(earlier, policy, strict, coverage, :in_the_end)
+  end_after = losses_of(later, policy, lenient, coverage, :in_the_end)
+  prove every at in 0..earlier.size {
+    now_after[at].cents >= now_before[at].cents
+      and (end_after[at].cents >= end_before[at].cents or not cant_fall)
+      and (end_after[at].cents <= end_before[at].cents or not cant_rise)
   } by {
-    if strict.categories.get(items[at].category) is some(category) {
+    if strict.categories.get(earlier[at].category) is some(category) {
       needed = insurance_needed(policy, strict)
       smaller = strict.holdback_waived_up_to.units
       larger = lenient.holdback_waived_up_to.units
-      waiving_keeps_worth(items[at], category, policy, needed, smaller, larger)
+      if later[at] != earlier[at] {
+        finishing_keeps_worth(earlier[at], later[at], category, policy, needed, smaller)
+      }
+
+      waiving_keeps_worth(later[at], category, policy, needed, smaller, larger)
     }
   }
 
-  more_leaves_more(now_before, now_after, strict.limits_innermost_first())
-  more_leaves_more(end_before, end_after, strict.limits_innermost_first())
+  limits = strict.limits_innermost_first()
+  more_leaves_more(now_before, now_after, limits)
+  if cant_fall { more_leaves_more(end_before, end_after, limits) }
+  if cant_rise { more_leaves_more(end_after, end_before, limits) }
 }
