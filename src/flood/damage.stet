@@ -131,3 +131,9 @@ pub fn Item.cost(self) -> Amount {
 
   estimate else panic("a remedy is only chosen if it has a cost")
 }
+
+// How much less was spent than was claimed.
+internal fn Item.shortfall(self) -> Amount {
+  spent = @spent else return 0
+  max(@cost() - spent, 0)
+}

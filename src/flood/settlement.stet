@@ -113,38 +113,37 @@ fn assess_all(items: [Item], policy: Policy, tables: Tables) -> List<Line> {
   for at, item in items {
     category =
       tables.categories.get(item.category) else fail Refusal.unknown_category(at + 1, item.category)
-    lines.push(assess(item, category, policy, required_insurance, tables.holdback_waived_up_to))
+    lines.push(assess(item, category, policy, tables, required_insurance))
   }
 
   lines
 }
 
-// Applies the rules that concern one item alone.
+// Applies the rules that concern one item alone. The required insurance is the same for them all.
 fn assess(
   item: Item,
   category: Category,
   policy: Policy,
+  tables: Tables,
   required_insurance: Amount,
-  waiver: Amount,
 ) -> Line {
   claim result.item == item and fits_category(result, category) and is_before_terms(result)
-  claim is_assessed(result, category, policy, required_insurance.units, waiver.units)
-  claim result.paid.units
-    == worth(item, category, policy, required_insurance.units, waiver.units, :now)
-  claim result.allowed_cents()
-    == worth(item, category, policy, required_insurance.units, waiver.units, :in_the_end)
+  claim is_assessed(
+    result, category, policy, required_insurance.units, tables.holdback_waived_up_to.units,
+  )
+  claim result.paid.units == worth(
+    item, category, policy, required_insurance.units, tables.holdback_waived_up_to.units, :now,
+  )
+  claim result.allowed_cents() == worth(
+    item, category, policy, required_insurance.units, tables.holdback_waived_up_to.units,
+    :in_the_end,
+  )
 
   var line = Line.new(item, category.coverage)
   wear = category.wear(line.claimed, item.age_years)
   match policy.terms(category.coverage).basis {
     :actual_cash_value => line.disallow(:wear, wear, 0)
-    // Small wear is paid at once. Finishing never lowers a payment, so it's kept whatever is spent.
-    :replacement_cost if wear <= waiver => {}
-    :replacement_cost => if not item.is_finished {
-      line.hold(wear)
-    } else if item.spent is some(spent) and spent < line.claimed {
-      line.disallow(:not_spent, min(line.claimed - spent, wear), 0)
-    }
+    :replacement_cost => apply_holdback(edit line, tables.holdback(wear))
   }
 
   if item.location is :basement {
@@ -160,6 +159,15 @@ fn assess(
   }
 
   line
+}
+
+// A holdback is held until the item is finished. Then it's paid, less whatever wasn't spent.
+fn apply_holdback(edit line: Line, holdback: Amount) {
+  if line.item.is_finished {
+    line.disallow(:not_spent, min(line.item.shortfall(), holdback), 0)
+  } else {
+    line.hold(holdback)
+  }
 }
 
 fn apply_limits(edit lines: [Line], limits: [Limit]) {

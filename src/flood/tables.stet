@@ -163,6 +163,12 @@ pub fn Category.wear(self, cost: Amount, age: Years) -> Amount {
   fraction(cost, Int(millionths), 1_000_000)
 }
 
+// How much of an item's wear at replacement cost is only paid once it's finished. Small wear is
+// waived, so it's paid at once, and kept whatever is spent.
+internal fn Tables.holdback(self, wear: Amount) -> Amount {
+  if wear <= @holdback_waived_up_to { 0 } else { wear }
+}
+
 // A building whose limit is below this is underinsured. Nobody has to buy more than the pool sells.
 pub fn Tables.required_insurance(self, building_value: Amount) -> Amount {
   by_value = fraction(building_value, @insurance_to_value_percent.units, 100_00)
