@@ -4,7 +4,7 @@ import ./damage { Item }
 import ./line { Stage }
 import ./policy { Coverage, Policy, Terms }
 import ./tables { Limit, Tables }
-import ./worth { insurance_needed, worth }
+import ./worth { worth }
 
 // An amount for one item.
 pub spec data Loss { category: Text, cents: Int }
@@ -38,8 +38,7 @@ pub spec fn losses_of(
     category: item.category,
     cents: if tables.categories.get(item.category) is some(category)
         and category.coverage == coverage {
-      waiver = tables.holdback_waived_up_to.units
-      worth(item, category, policy, insurance_needed(policy, tables), waiver, stage)
+      worth(item, category, policy, tables, stage)
     } else {
       0
     },

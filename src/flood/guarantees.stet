@@ -63,18 +63,12 @@ pub spec fn accounts_for(lines: [Line], items: [Item], tables: Tables) -> Bool {
 
 // Wear, what wasn't spent, the basement rule and underinsurance each take exactly their amount.
 // Whatever else the item shares in can only lower what those leave it to be paid, and to be held.
-pub spec fn is_assessed(
-  line: Line,
-  category: Category,
-  policy: Policy,
-  needed: Int,
-  waiver: Int,
-) -> Bool {
-  worn = after_wear(line.item, category, policy, waiver, :in_the_end)
-  incurred = after_spending(line.item, category, waiver, worn)
+pub spec fn is_assessed(line: Line, category: Category, policy: Policy, tables: Tables) -> Bool {
+  worn = after_wear(line.item, category, policy, tables, :in_the_end)
+  incurred = after_spending(line.item, category, tables, worn)
   restricted = after_basement(line.item, category, incurred)
-  in_the_end = worth(line.item, category, policy, needed, waiver, :in_the_end)
-  now = worth(line.item, category, policy, needed, waiver, :now)
+  in_the_end = worth(line.item, category, policy, tables, :in_the_end)
+  now = worth(line.item, category, policy, tables, :now)
   line.cut_for(:wear) == lowest_estimate(line.item) - worn
     and line.cut_for(:not_spent) == worn - incurred
     and line.cut_for(:basement) == incurred - restricted
@@ -84,10 +78,9 @@ pub spec fn is_assessed(
 }
 
 pub spec fn are_assessed(lines: [Line], policy: Policy, tables: Tables) -> Bool {
-  waiver = tables.holdback_waived_up_to.units
   every line in lines {
     tables.categories.get(line.item.category) is some(category)
-      and is_assessed(line, category, policy, insurance_needed(policy, tables), waiver)
+      and is_assessed(line, category, policy, tables)
   }
 }
 

@@ -180,13 +180,6 @@ pub proof fn waiving_never_lowers_what_is_payable(
   }
 }
 
-// The same tables, except that the waiver may be larger.
-pub spec fn waives_more(strict: Tables, lenient: Tables) -> Bool {
-  waiver = lenient.holdback_waived_up_to
-  waiver >= strict.holdback_waived_up_to
-    and identical(lenient, Tables { ..strict, holdback_waived_up_to: waiver })
-}
-
 // The whole claim's balance is the two coverages' added up, so neither offsets the other.
 pub proof fn coverages_never_offset(settlement: Settlement, ledger: Ledger) {
   claim if settlement.balance(ledger) returns whole

@@ -170,14 +170,11 @@ proof fn settling_again_keeps_entitlement(
       and (end_after[at].cents <= end_before[at].cents or not cant_rise)
   } by {
     if strict.categories.get(earlier[at].category) is some(category) {
-      needed = insurance_needed(policy, strict)
-      smaller = strict.holdback_waived_up_to.units
-      larger = lenient.holdback_waived_up_to.units
       if later[at] != earlier[at] {
-        finishing_keeps_worth(earlier[at], later[at], category, policy, needed, smaller)
+        finishing_keeps_worth(earlier[at], later[at], category, policy, strict)
       }
 
-      waiving_keeps_worth(later[at], category, policy, needed, smaller, larger)
+      waiving_keeps_worth(later[at], category, policy, strict, lenient)
     }
   }
 

@@ -16,7 +16,8 @@ import ./policy { Coverage, Policy, Terms }
 import ./tables { Category, Flaw, Limit, Tables, is_innermost_first }
 import ./worth {
   after_basement, after_spending, after_wear, cash_value, insurance_needed, lowest_estimate, worth,
-  cost_less_than_claimed, finishing_keeps_worth, is_newly_finished, waiving_keeps_worth,
+  cost_less_than_claimed, finishing_keeps_worth, is_newly_finished, waives_more,
+  waiving_keeps_worth,
 }
 
 // There's a line for each item, in the items' order.
@@ -127,17 +128,11 @@ fn assess(
   tables: Tables,
   required_insurance: Amount,
 ) -> Line {
+  proved require required_insurance.units == insurance_needed(policy, tables)
   claim result.item == item and fits_category(result, category) and is_before_terms(result)
-  claim is_assessed(
-    result, category, policy, required_insurance.units, tables.holdback_waived_up_to.units,
-  )
-  claim result.paid.units == worth(
-    item, category, policy, required_insurance.units, tables.holdback_waived_up_to.units, :now,
-  )
-  claim result.allowed_cents() == worth(
-    item, category, policy, required_insurance.units, tables.holdback_waived_up_to.units,
-    :in_the_end,
-  )
+  claim is_assessed(result, category, policy, tables)
+  claim result.paid.units == worth(item, category, policy, tables, :now)
+  claim result.allowed_cents() == worth(item, category, policy, tables, :in_the_end)
 
   var line = Line.new(item, category.coverage)
   wear = category.wear(line.claimed, item.age_years)

@@ -21,8 +21,8 @@ pub spec fn cash_value(item: Item, category: Category) -> Int {
   cost - nearest(cost * min(by_age, category.max_wear_percent.units * 100), 1_000_000)
 }
 
-pub spec fn has_small_wear(item: Item, category: Category, waiver: Int) -> Bool {
-  lowest_estimate(item) - cash_value(item, category) <= waiver
+pub spec fn has_small_wear(item: Item, category: Category, tables: Tables) -> Bool {
+  lowest_estimate(item) - cash_value(item, category) <= tables.holdback_waived_up_to.units
 }
 
 // Wear is only ever paid at replacement cost, and then only if it's small or the item is finished.
@@ -30,20 +30,20 @@ pub spec fn after_wear(
   item: Item,
   category: Category,
   policy: Policy,
-  waiver: Int,
+  tables: Tables,
   stage: Stage,
 ) -> Int {
   cost = lowest_estimate(item)
   terms = if category.coverage is :building { policy.building } else { policy.contents }
-  is_due = has_small_wear(item, category, waiver) or item.is_finished or stage is :in_the_end
+  is_due = has_small_wear(item, category, tables) or item.is_finished or stage is :in_the_end
   if terms.basis is :replacement_cost and is_due { return cost }
   cash_value(item, category)
 }
 
 // An item gets no more than was spent on it, except that it always keeps its cash value, and any
 // wear that was paid at once.
-pub spec fn after_spending(item: Item, category: Category, waiver: Int, cents: Int) -> Int {
-  if has_small_wear(item, category, waiver) { return cents }
+pub spec fn after_spending(item: Item, category: Category, tables: Tables, cents: Int) -> Int {
+  if has_small_wear(item, category, tables) { return cents }
   spent = item.spent else return cents
   min(cents, max(spent.units, cash_value(item, category)))
 }
@@ -57,23 +57,23 @@ pub spec fn after_basement(item: Item, category: Category, cents: Int) -> Int {
   }
 }
 
+// The insurance that the building should have had.
 pub spec fn insurance_needed(policy: Policy, tables: Tables) -> Int {
   by_value = nearest(policy.building_value.units * tables.insurance_to_value_percent.units, 100_00)
   if tables.max_building_limit is some(most) { min(by_value, most.units) } else { by_value }
 }
 
-// `needed` is the insurance that the building should have had.
 pub spec fn worth(
   item: Item,
   category: Category,
   policy: Policy,
-  needed: Int,
-  waiver: Int,
+  tables: Tables,
   stage: Stage,
 ) -> Int {
-  worn = after_wear(item, category, policy, waiver, stage)
-  restricted = after_basement(item, category, after_spending(item, category, waiver, worn))
+  worn = after_wear(item, category, policy, tables, stage)
+  restricted = after_basement(item, category, after_spending(item, category, tables, worn))
   insured = policy.building.limit.units
+  needed = insurance_needed(policy, tables)
   if category.coverage is :contents or insured >= needed { return restricted }
   nearest(restricted * insured, needed)
 }
@@ -93,16 +93,22 @@ pub proof fn finishing_keeps_worth(
   later: Item,
   category: Category,
   policy: Policy,
-  needed: Int,
-  waiver: Int,
+  tables: Tables,
 ) {
   require is_newly_finished(earlier, later)
 
-  spec promised = worth(earlier, category, policy, needed, waiver, :in_the_end)
-  spec finished = worth(later, category, policy, needed, waiver, :in_the_end)
-  claim worth(later, category, policy, needed, waiver, :now) == finished
-  claim worth(earlier, category, policy, needed, waiver, :now) <= finished <= promised
+  spec promised = worth(earlier, category, policy, tables, :in_the_end)
+  spec finished = worth(later, category, policy, tables, :in_the_end)
+  claim worth(later, category, policy, tables, :now) == finished
+  claim worth(earlier, category, policy, tables, :now) <= finished <= promised
   claim cost_less_than_claimed(later) or finished == promised
+}
+
+// The same tables, except that the waiver may be larger.
+pub spec fn waives_more(strict: Tables, lenient: Tables) -> Bool {
+  waiver = lenient.holdback_waived_up_to
+  waiver >= strict.holdback_waived_up_to
+    and identical(lenient, Tables { ..strict, holdback_waived_up_to: waiver })
 }
 
 // A larger waiver never lowers an item's worth. In the end, it only adds what wasn't spent.
@@ -110,16 +116,14 @@ pub proof fn waiving_keeps_worth(
   item: Item,
   category: Category,
   policy: Policy,
-  needed: Int,
-  smaller: Int,
-  larger: Int,
+  strict: Tables,
+  lenient: Tables,
 ) {
-  require smaller <= larger
+  require waives_more(strict, lenient)
 
-  spec before = worth(item, category, policy, needed, smaller, :in_the_end)
-  spec after = worth(item, category, policy, needed, larger, :in_the_end)
-  claim worth(item, category, policy, needed, smaller, :now)
-    <= worth(item, category, policy, needed, larger, :now)
+  spec before = worth(item, category, policy, strict, :in_the_end)
+  spec after = worth(item, category, policy, lenient, :in_the_end)
+  claim worth(item, category, policy, strict, :now) <= worth(item, category, policy, lenient, :now)
   claim before <= after
   claim cost_less_than_claimed(item) or after == before
 }
