@@ -80,20 +80,20 @@ fn Group.held_cents(self, lines: [Line]) -> List<Int> {
   lines.map(line => if @has(line) { line.held.units } else { 0 })
 }
 
-// Shares a cut in proportion to the balances that it comes out of, to the exact cent.
-fn share(cut: Int, balances: [Int]) -> List<Int> {
-  proved require balances.all(balance => balance >= 0) and 0 <= cut <= balances.sum()
+// Shares a cut in proportion to the amounts that it comes out of, to the exact cent.
+fn share(cut: Int, amounts: [Int]) -> List<Int> {
+  proved require amounts.all(amount => amount >= 0) and 0 <= cut <= amounts.sum()
   claim never panics
-  claim result.size == balances.size and result.sum() == cut
-  claim every at in 0..balances.size { 0 <= result[at] <= balances[at] }
+  claim result.size == amounts.size and result.sum() == cut
+  claim every at in 0..amounts.size { 0 <= result[at] <= amounts[at] }
 
   // Each share is less than a cent away from its exact proportion.
-  claim every at in 0..balances.size {
-    cut == 0 or (result[at] * balances.sum() - cut * balances[at]).abs() < balances.sum()
+  claim every at in 0..amounts.size {
+    cut == 0 or (result[at] * amounts.sum() - cut * amounts[at]).abs() < amounts.sum()
   }
 
-  if cut == 0 { return List.filled(balances.size, 0) }
-  decimal.split_by_weights(cut, balances) else panic("a cut is never more than the balances")
+  if cut == 0 { return List.filled(amounts.size, 0) }
+  decimal.split_by_weights(cut, amounts) else panic("a cut is never more than the amounts")
 }
 
 fn Group.disallow_each(

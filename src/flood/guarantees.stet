@@ -1,4 +1,5 @@
-// The definitions that `settle`'s claims use. Amounts are in cents.
+// The definitions that the claims of `settle`, `close`, `totals` and `balance` use. Amounts are in
+// cents.
 part of settlement
 
 // The only reasons to refuse a claim are unsound limits, a building limit above the most that the
@@ -11,7 +12,7 @@ pub spec fn can_be_settled(items: [Item], policy: Policy, tables: Tables) -> Boo
 }
 
 pub spec fn is_countable(items: [Item]) -> Bool {
-  items.sum(item => lowest_estimate(item)) <= 92_233_720_368_547_758_07
+  items.sum(item => lowest_estimate(item)) <= max_cents
 }
 
 // What's paid or held for the items that a limit lists.

@@ -1,4 +1,5 @@
-// Laws that a homeowner can rely on. Each follows from the claims of `settle` and `totals`.
+// Laws that a homeowner can rely on when a claim is settled, settled again, closed, or set against
+// earlier payments. They follow from `settle`, `close`, `totals`, `balance` and `Ledger.new`.
 part of settlement
 
 // "Payable now" is what the two coverages owe now, and "Held until repairs are finished" is the

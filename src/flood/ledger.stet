@@ -3,7 +3,7 @@ pub module
 
 import csv
 import unicode
-import ./money { Amount, Usd }
+import ./money { Amount, Usd, max_cents }
 import ./policy { Coverage }
 import ./slip { Slip }
 import ./spreadsheet { Sheet }
@@ -46,7 +46,7 @@ pub fn read_payments(text: Str) -> Ledger
 
 pub fn Ledger.new(payments: [Payment]) -> Ledger fails Discrepancy {
   claim never panics
-  claim succeeds == (are_distinct(payments) and add_up(payments))
+  claim succeeds == (are_distinct(payments) and has_sound_totals(payments))
   claim if succeeds {
     every coverage: Coverage {
       result.already_paid(coverage).units == net_paid(payments, coverage)
@@ -130,9 +130,8 @@ pub spec fn net_paid(payments: [Payment], coverage: Coverage) -> Int {
 }
 
 // The payments can be counted, and neither coverage had more refunded than paid.
-pub spec fn add_up(payments: [Payment]) -> Bool {
-  cents_of(payments, :building, :payment) + cents_of(payments, :contents, :payment)
-      <= 92_233_720_368_547_758_07
+pub spec fn has_sound_totals(payments: [Payment]) -> Bool {
+  cents_of(payments, :building, :payment) + cents_of(payments, :contents, :payment) <= max_cents
     and net_paid(payments, :building) >= 0
     and net_paid(payments, :contents) >= 0
 }

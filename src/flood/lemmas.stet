@@ -64,8 +64,8 @@ proof fn cuts_add_up(before: [Line], after: [Line], cut: Coverage, reason: Reaso
   }
 }
 
-// What each line has so far. That's 0 for a line under the other coverage.
-spec fn balances(lines: [Line], coverage: Coverage, stage: Stage) -> [Loss] {
+// What each line has left after the cuts so far. That's 0 for a line under the other coverage.
+spec fn losses_left(lines: [Line], coverage: Coverage, stage: Stage) -> [Loss] {
   lines.map(line => Loss {
     category: line.item.category,
     cents: if line.coverage == coverage { line.cents(stage) } else { 0 },
@@ -98,11 +98,11 @@ proof fn applying_first_limit(
   require group.allowed(after) == min(group.allowed(before), limit.amount.units)
   require group.paid(after) == min(group.paid(before), limit.amount.units)
 
-  claim within(balances(after, coverage, stage), limits[1..])
-    == within(balances(before, coverage, stage), limits)
+  claim within(losses_left(after, coverage, stage), limits[1..])
+    == within(losses_left(before, coverage, stage), limits)
 
-  under_before = sum_of(only(balances(before, coverage, stage), limit, true))
-  under_after = sum_of(only(balances(after, coverage, stage), limit, true))
+  under_before = sum_of(only(losses_left(before, coverage, stage), limit, true))
+  under_after = sum_of(only(losses_left(after, coverage, stage), limit, true))
   if every line in before { line.coverage == coverage or not group.has(line) } {
     if stage is :now {
       prove under_before == group.paid(before)
@@ -117,7 +117,11 @@ proof fn applying_first_limit(
     prove under_after == 0
   }
 
-  capping_first_limit(balances(before, coverage, stage), balances(after, coverage, stage), limits)
+  capping_first_limit(
+    losses_left(before, coverage, stage),
+    losses_left(after, coverage, stage),
+    limits,
+  )
 }
 
 proof fn stages_match_group(lines: [Line], coverage: Coverage) {

@@ -18,7 +18,7 @@ pub type Reason =
 // An amount that's disallowed, and why.
 pub data Cut { reason: Reason, amount: Amount }
 
-// The two times that claims speak of: now, and when every repair has been finished.
+// The two times that claims speak of: now, and when all that's held has been paid.
 pub type Stage = now | in_the_end
 
 pub type Line {
@@ -39,7 +39,8 @@ internal fn Line.new(item: Item, coverage: Coverage) -> Line {
   Line { item, coverage, remedy: item.remedy(), claimed: item.cost(), paid: item.cost() }
 }
 
-// What the item comes to once its repairs are finished.
+// What's paid and held together. The item may get less in the end, if it's finished for less than
+// was claimed, or if the claim is closed first.
 pub fn Line.allowed(self) -> Usd { @paid + @held }
 
 pub fn Line.disallowed(self) -> Usd { @cuts.sum(cut => cut.amount) }

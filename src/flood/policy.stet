@@ -6,7 +6,8 @@ import ./money { Amount }
 
 pub type Coverage = building | contents
 
-// At replacement cost, wear is held until repairs are finished. At cash value, it's never paid.
+// At replacement cost, an item's wear is held until it's finished, and then paid, less whatever
+// wasn't spent. Wear that the pool waives is paid at once. At cash value, wear is never paid.
 pub type Basis = replacement_cost | actual_cash_value
 
 pub data Terms { limit: Amount, deductible: Amount, basis: Basis }

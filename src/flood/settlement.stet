@@ -10,7 +10,7 @@ import ./entitlement {
 import ./group { Group, can_be_added }
 import ./ledger { Ledger, Payment, net_paid }
 import ./line { Line, Reason, Stage }
-import ./money { Amount, Usd, nearest }
+import ./money { Amount, Usd, max_cents, nearest }
 import ./nesting { capping_first_limit, fitting_loses_nothing, more_leaves_more }
 import ./policy { Coverage, Policy, Terms }
 import ./tables { Category, Flaw, Limit, Tables, is_innermost_first }
@@ -105,7 +105,7 @@ fn assess_all(items: [Item], policy: Policy, tables: Tables) -> List<Line> {
 
   claim if succeeds {
     every coverage: Coverage, stage: Stage {
-      balances(result, coverage, stage) == losses_of(items, policy, tables, coverage, stage)
+      losses_left(result, coverage, stage) == losses_of(items, policy, tables, coverage, stage)
     }
   }
 
@@ -176,14 +176,14 @@ fn apply_limits(edit lines: [Line], limits: [Limit]) {
   claim every line in lines { is_before_terms(line) }
   claim every limit in limits { allowed_under(lines, limit) <= limit.amount.units }
   claim every coverage: Coverage, stage: Stage {
-    paid_by(lines, coverage, stage) == within(balances(old lines, coverage, stage), limits)
+    paid_by(lines, coverage, stage) == within(losses_left(old lines, coverage, stage), limits)
   }
 
   for at, limit in limits {
     invariant every done in limits[..at] { allowed_under(lines, done) <= done.amount.units }
     invariant every coverage: Coverage, stage: Stage {
-      within(balances(lines, coverage, stage), limits[at..])
-        == within(balances(old lines, coverage, stage), limits)
+      within(losses_left(lines, coverage, stage), limits[at..])
+        == within(losses_left(old lines, coverage, stage), limits)
     }
 
     spec before = lines
@@ -196,8 +196,8 @@ fn apply_limits(edit lines: [Line], limits: [Limit]) {
     }
 
     prove every coverage: Coverage, stage: Stage {
-      within(balances(lines, coverage, stage), limits[at + 1..])
-        == within(balances(before, coverage, stage), limits[at..])
+      within(losses_left(lines, coverage, stage), limits[at + 1..])
+        == within(losses_left(before, coverage, stage), limits[at..])
     } by {
       applying_first_limit(before, lines, limits[at..], coverage, stage)
     }
