@@ -17,10 +17,7 @@ There are no open questions.
 12. A payment changes no item's line, and nothing under the other coverage. The payments' order doesn't matter.
 13. Once its files are read, my claim is settled unless the tables are unsound, my building limit is above the most that the pool sells, an item's category is unknown or the total is too large to count. What I spent, and my earlier payments, are checked as they're read, and refused only for the causes in README.md.
 14. A row of my list that has a cost above zero is never claimed at zero.
-15. One pair of stray quotes, in rows that have all their cells, never joins two of my items or payments into one. A row can still be lost with no warning in these three cases, which the owner has accepted.
-    - The first row is also short of cells. Under `…,room,notes`, a row that ends `no,"` swallows one that ends `no,",wet`.
-    - A second pair of quotes hides a comma. Under `…,room,owner,notes`, a row that ends `no,",","` swallows one that ends `no,Den,",wet`.
-    - A quote opens in the header, and closes in an earlier column of the last row. That swallows every row, so it can lose several. A header that ends `,"room` swallows an only row that begins `TV 55",`, and the claim is settled with no items.
+15. One pair of stray quotes, in rows that have all their cells, never joins two of my items or payments into one. The owner has accepted the three ways to lose a row that are in README.md's known limits.
 16. What I spent is never ignored because of capitals or extra words in its heading.
 17. No item of my list is settled as both finished and unfinished. Two rows are one item if they're alike by README.md's rule.
 18. No check counts twice because of capitals, leading zeros or spaces around its reference.
@@ -30,13 +27,10 @@ There are no open questions.
 - A limit comes out of what's held first, and a deductible out of what's paid now first. So a coverage's payment now is what it would be if unfinished items were insured at cash value, apart from those whose wear is waived.
 - Items share a limit's cut or a deductible in proportion to the amounts that it comes out of, and each share counts as disallowed. Odd cents go to the largest remainders, and then to the earlier item.
 - Two limits on the same categories are applied in the order that the tables list them.
-- Nothing records a closing. A repair that's marked finished afterwards is paid on the next run, up to what had lapsed.
-- A policy has to list both coverages. For one that wasn't bought, write a limit of 0.
-- A zero beside a real cost is only refused when a list is read. In an `Item` that a caller builds, it's a free remedy, since `none` says that it can't be done.
-- One bad item refuses the whole claim, and so does a total cost above $92,233,720,368,547,758.07. The same goes for one bad payment, and for the payments' total. That total is of the `payment` rows of both coverages, with refunds neither added nor taken off, and it applies even to a check that was due.
+- The most that can be counted is $92,233,720,368,547,758.07. For the payments, that limits the `payment` rows of both coverages, with refunds neither added nor taken off. It applies even to a check that was due.
 - A refund needn't have the reference of a payment. It's only compared with its coverage's total.
+- Plain spaces and tabs around a cell or a heading are left out. Headings are then matched exactly, so `Category` is an ignored column, and ignored columns may share a name. A column's name with a line break beside it isn't read, but does count as a repeat of that column.
 - In README.md's rule on stray quotes, a line break is an LF or a CR, even one by itself. The header's ignored and unnamed columns count towards its commas.
-- An unknown JSON field is refused. The items need each of their seven columns once, and the payments each of their four, in any order. Other columns are ignored, even if they share a name.
-- The spaces around a reference are Unicode's white space, which includes line breaks, and the zero-width spaces U+200B and U+FEFF. Other invisible characters tell two references apart. The spaces come off before the leading zeros do, so `0 1` isn't `1`.
+- In README.md's rule on a copied row, descriptions are compared exactly, and numbers by value. What was spent, and ignored columns, don't count.
+- The spaces around a reference are Unicode's white space, which includes line breaks and no-break spaces, and the zero-width spaces U+200B and U+FEFF. Other invisible characters tell two references apart. The spaces come off before the leading zeros do, so `0 1` isn't `1`.
 - A second `--payments` is a wrong command line, so all of a claim's payments have to be in one file. `--close` may be given twice.
-- Around any cell but a reference, only plain spaces and tabs are left out.

@@ -1,6 +1,6 @@
 // These tests run the real main on a simulated machine, which starts with the example's tables,
-// policy and items. The helpers come first. Then come the rules, in README.md's order: how a claim
-// is settled, each file, and the command line.
+// policy and items. The helpers come first. Then come the tests, by rule: how a claim is settled,
+// what each file may hold, and the command line.
 import server/scenarios { CommandResult, run_command, write_file }
 import ./flood/refusals
 
